@@ -1,0 +1,99 @@
+// Points, boxes, and the way that a grid is divided into blocks.
+
+import bytes { Bytes }
+
+// With this limit, the number of cubes in a grid fits in an Int.
+pub const max_side = 1_000_000
+
+// With this limit, a position in a block's palette fits in 16 bits.
+pub const max_block_side = 32
+
+pub type Side = Int where 1 <= it <= max_side
+pub type BlockSide = Int where 1 <= it <= max_block_side
+pub type Coordinate = Int where 0 <= it < max_side
+
+// Blocks are numbered from 0, along x first, then y and then z.
+pub type BlockId = Int where it >= 0
+
+pub data Point { x: Coordinate, y: Coordinate, z: Coordinate }
+
+// A run of coordinates, which includes both of its ends.
+pub data Span { first: Coordinate, last: Coordinate } where first <= last
+
+pub fn Span.length(self) -> Side { @last - @first + 1 }
+pub fn Span.has(self, at: Int) -> Bool { @first <= at <= @last }
+
+fn Span.overlap(self, other: Span) -> Span? {
+  first = max(@first, other.first)
+  last = min(@last, other.last)
+  if first <= last { Span { first, last } } else { none }
+}
+
+// A box of cubes.
+pub data Region { x: Span, y: Span, z: Span }
+
+pub fn Region.cube_count(self) -> Int { @x.length() * @y.length() * @z.length() }
+
+pub fn Region.has(self, point: Point) -> Bool {
+  @x.has(point.x) and @y.has(point.y) and @z.has(point.z)
+}
+
+pub fn Region.overlap(self, other: Region) -> Region? {
+  Region { x: try @x.overlap(other.x), y: try @y.overlap(other.y), z: try @z.overlap(other.z) }
+}
+
+// Returns where a cube comes in a list of the region's cubes, which goes along x first.
+pub fn Region.position_of(self, point: Point) -> Int {
+  require @has(point)
+
+  row = (point.z - @z.first) * @y.length() + (point.y - @y.first)
+  row * @x.length() + (point.x - @x.first)
+}
+
+// The size of a scan in cubes. A block at one of its far edges is cut short to fit.
+pub data Grid { x: Side, y: Side, z: Side, block_side: BlockSide }
+
+pub Grid is Bytes { is_saved = true }
+
+pub fn Grid.region(self) -> Region {
+  Region {
+    x: Span { first: 0, last: @x - 1 },
+    y: Span { first: 0, last: @y - 1 },
+    z: Span { first: 0, last: @z - 1 },
+  }
+}
+
+fn Grid.blocks_along(self, side: Side) -> Side { (side - 1) / @block_side + 1 }
+
+pub fn Grid.block_count(self) -> Int { @blocks_along(@x) * @blocks_along(@y) * @blocks_along(@z) }
+
+pub fn Grid.block_region(self, id: BlockId) -> Region {
+  require id < @block_count()
+
+  row = id / @blocks_along(@x)
+  Region {
+    x: @block_span(id % @blocks_along(@x), @x),
+    y: @block_span(row % @blocks_along(@y), @y),
+    z: @block_span(row / @blocks_along(@y), @z),
+  }
+}
+
+fn Grid.block_span(self, step: Int, side: Side) -> Span {
+  first = step * @block_side
+  Span { first, last: min(first + @block_side, side) - 1 }
+}
+
+// Returns the blocks that have a cube in the region, in order.
+pub fn Grid.blocks_in(self, region: Region) -> List<BlockId> {
+  inside = region.overlap(@region()) else return []
+  var ids = List<BlockId>()
+  for z in inside.z.first / @block_side..=inside.z.last / @block_side {
+    for y in inside.y.first / @block_side..=inside.y.last / @block_side {
+      for x in inside.x.first / @block_side..=inside.x.last / @block_side {
+        ids.push((z * @blocks_along(@y) + y) * @blocks_along(@x) + x)
+      }
+    }
+  }
+
+  ids
+}
