@@ -1,0 +1,139 @@
+// The table of label numbers: which are in use, which are aliases, and each label's volume.
+
+import bytes { Bytes }
+
+pub type Label = u32
+
+// Every cube starts with this label, and it can't be merged away.
+pub const rock: Label = 0
+
+pub type Name = Text
+  where not it.is_blank(), "can't be blank", is_one_line(it), "can't have control characters"
+
+fn is_one_line(text: Str) -> Bool {
+  text.chars.all(c => c is not '\n' | '\t' | '\r' and not c.is_unsafe_to_print())
+}
+
+pub type Volume = Int where it >= 0
+
+// What a number stands for. An alias is a label that was merged, which blocks may still mention.
+pub type Slot = free | live(name: Name, volume: Volume) | alias(target: Label)
+
+pub type Labels { pub readonly slots: List<Slot> }
+  claim @slots.size > 0 and @slots[0] is :live(_, _)
+
+  // An alias leads straight to a live label, so there are no chains, loops or dead ends.
+  claim every slot in @slots {
+    if slot is :alias(target) { target < @slots.size and @slots[target] is :live(_, _) }
+  }
+
+pub Labels is Bytes { is_saved = true }
+
+pub type LabelError = unknown(Label) | merged(Label, into: Label) | same_label | merging_rock
+
+pub LabelError is Shown {
+  fn text(self) -> LogLine {
+    match self {
+      :unknown(label) => "there's no label {label}"
+      :merged(label, target) => "label {label} was merged into label {target}"
+      :same_label => "a label can't be merged into itself"
+      :merging_rock => "rock can't be merged into another label"
+    }
+  }
+}
+
+pub fn Labels.new(cube_count: Volume) -> Labels { Labels { slots: [:live("rock", cube_count)] } }
+
+pub fn Labels.is_live(self, label: Int) -> Bool { @slots.get(label) is some(:live(_, _)) }
+pub fn Labels.is_alias(self, label: Int) -> Bool { @slots.get(label) is some(:alias(_)) }
+pub fn Labels.is_taken(self, label: Int) -> Bool { @is_live(label) or @is_alias(label) }
+
+// An alias has no volume, since its cubes count toward its target.
+pub fn Labels.volume(self, label: Int) -> Volume {
+  if @slots.get(label) is some(:live(_, volume)) { volume } else { 0 }
+}
+
+// Returns the label that a cube has, given the number that its block holds for it.
+pub fn Labels.resolve(self, stored: Label) -> Label {
+  claim if @is_taken(stored) { @is_live(result) }
+  claim if @is_live(stored) { result == stored }
+
+  if @slots.get(stored) is some(:alias(target)) { target } else { stored }
+}
+
+// Users may only name live labels, because an alias's number can be given out again after any edit.
+pub fn Labels.check_live(self, label: Label) {
+  claim succeeds == @is_live(label)
+
+  if @is_alias(label) { fail LabelError.merged(label, @resolve(label)) }
+  if not @is_live(label) { fail LabelError.unknown(label) }
+}
+
+// Adds an empty label for each name, with the lowest numbers that are free.
+pub fn Labels.add(edit self, names: [Name]) -> List<Label> {
+  claim result.size == names.size
+  claim every label in result {
+    not (old self).is_taken(label) and @is_live(label) and @volume(label) == 0
+  }
+
+  claim every other: Label {
+    if (old self).is_taken(other) { @slots.get(other) == (old @slots).get(other) }
+  }
+
+  var added = List<Label>(), number = 0
+  for name in names {
+    while number < @slots.size and @slots[number] is not :free { number += 1 }
+    if number == @slots.size { @slots.push(:free) }
+    @slots[number] = :live(name, 0)
+    added.push(u32(number))
+  }
+
+  added
+}
+
+// Makes `source` an alias of `target`. No block has to change.
+pub fn Labels.merge(edit self, source: Label, target: Label) {
+  claim succeeds
+    == ((old self).is_live(source)
+      and (old self).is_live(target)
+      and source != target
+      and source != rock)
+  claim if fails { self == old self }
+
+  // The source's cubes now have the target's label, and every other cube has the one that it had.
+  claim if succeeds {
+    every stored: Label {
+      @resolve(stored)
+        == if (old self).resolve(stored) == source { target } else { (old self).resolve(stored) }
+    }
+  }
+
+  claim if succeeds {
+    @volume(target) == (old self).volume(target) + (old self).volume(source)
+      and @volume(source) == 0
+  }
+
+  claim every other: Label {
+    other == source or other == target or @volume(other) == (old self).volume(other)
+  }
+
+  // A merge frees no number.
+  claim every label: Label { @is_taken(label) == (old self).is_taken(label) }
+
+  @check_live(source)
+  @check_live(target)
+  if source == target { fail LabelError.same_label }
+  if source == rock { fail LabelError.merging_rock }
+
+  @set_volume(target, @volume(target) + @volume(source))
+  for edit slot in @slots {
+    if slot == :alias(source) { slot = :alias(target) }
+  }
+
+  @slots[source] = :alias(target)
+}
+
+fn Labels.set_volume(edit self, label: Label, volume: Volume) {
+  :live(name, _) = @slots[label] else panic("only a live label has a volume")
+  @slots[label] = :live(name, volume)
+}
