@@ -1,0 +1,70 @@
+// A block of cubes, packed with a palette of its own.
+
+import bytes { Bytes }
+import ./bit_fields
+import ./labels { Label, Labels }
+
+pub const max_cubes = 32_768
+
+// A line of a palette: a label, and how many of the block's cubes have it.
+pub data Tally { label: Label, count: u16 }
+
+// Each cube has an entry in `packed`, which is a position in the palette. The entries are only as
+// wide as the palette needs, so they widen as labels multiply, and narrow again as labels go.
+pub type Block { pub readonly palette: List<Tally>, packed: List<u8> }
+  where 1 <= palette.size <= max_cubes
+
+pub Block is Bytes { is_saved = true }
+
+pub fn Block.uniform(label: Label, cube_count: Int) -> Block {
+  require 1 <= cube_count <= max_cubes
+
+  Block { palette: [Tally { label, count: u16(cube_count) }], packed: bit_fields.pack([], 0) }
+}
+
+pub fn Block.pack(cubes: [Label]) -> Block {
+  require 1 <= cubes.size <= max_cubes
+
+  (palette, entries) = make_palette(cubes)
+  Block { packed: bit_fields.pack(entries, bit_fields.width_for(palette.size)), palette }
+}
+
+// Returns the cubes' palette, in the order that the labels first appear, and each cube's entry.
+fn make_palette(cubes: [Label]) -> (List<Tally>, List<u16>) {
+  require cubes.size <= max_cubes
+
+  var palette = List<Tally>(), positions = Map<Label, Int>()
+  var entries = List.filled(cubes.size, u16(0)), start = 0
+
+  // Neighbors mostly have the same label, so it's looked up once for each run.
+  while start < cubes.size {
+    label = cubes[start]
+    var end = start + 1
+    while end < cubes.size and cubes[end] == label { end += 1 }
+
+    position = positions.get_or_insert(label, palette.size)
+    if position == palette.size { palette.push(Tally { label, count: 0 }) }
+    palette[position].count += u16(end - start)
+    entries[start..end].fill(u16(position))
+    start = end
+  }
+
+  (palette, entries)
+}
+
+pub fn Block.width(self) -> bit_fields.Width { bit_fields.width_for(@palette.size) }
+pub fn Block.cube_count(self) -> Int { @palette.sum(tally => Int(tally.count)) }
+
+// Returns the number that's stored for a cube, which may be an alias.
+pub fn Block.stored_at(self, position: Size) -> Label {
+  @palette[bit_fields.get(@packed, @width(), position)].label
+}
+
+// Returns each cube's label, with every alias resolved. Packing them again folds the block.
+pub fn Block.unpack(self, labels: Labels) -> List<Label> {
+  resolved = @palette.map(tally => labels.resolve(tally.label))
+  if resolved is [only] { return List.filled(@cube_count(), only) }
+
+  width = @width()
+  List.filled_by(@cube_count(), position => resolved[bit_fields.get(@packed, width, position)])
+}
