@@ -133,6 +133,19 @@ pub fn Labels.merge(edit self, source: Label, target: Label) {
   @slots[source] = :alias(target)
 }
 
+// Frees an alias's number. Only the catalog can tell when that's safe.
+pub fn Labels.release(edit self, label: Label) {
+  require @is_alias(label)
+
+  @slots[label] = :free
+}
+
+// Changes the volume of the label that a stored number stands for. `count` may be negative.
+pub fn Labels.add_cubes(edit self, stored: Label, count: Int) {
+  label = @resolve(stored)
+  @set_volume(label, @volume(label) + count)
+}
+
 fn Labels.set_volume(edit self, label: Label, volume: Volume) {
   :live(name, _) = @slots[label] else panic("only a live label has a volume")
   @slots[label] = :live(name, volume)

@@ -1,0 +1,54 @@
+// Where each block is stored, and which blocks each label touches.
+
+import bytes { Bytes }
+import ./block { Tally }
+import ./geometry { BlockId }
+import ./labels { Label }
+import ./space { Extent }
+
+// The checksum is kept here and not in the block, so that a stale block fails it too.
+pub data Location { extent: Extent, checksum: u32 }
+
+// `touched` goes by the numbers in the palettes, so an alias has its own blocks until it's folded.
+pub type Index {
+  pub readonly locations: Map<BlockId, Location> = Map(),
+  pub readonly touched: Map<Label, Set<BlockId>> = Map(),
+}
+
+pub Index is Bytes { is_saved = true }
+
+pub fn Index.new() -> Index { Index {} }
+
+pub fn Index.touches(self, label: Label, id: BlockId) -> Bool {
+  @touched.get(label) is some(ids) and ids.has(id)
+}
+
+pub fn Index.add(edit self, id: BlockId, palette: [Tally], location: Location) {
+  claim every label: Label, block: BlockId {
+    @touches(label, block)
+      == ((old self).touches(label, block) or (block == id and lists(palette, label)))
+  }
+
+  @locations[id] = location
+  for tally in palette { @touched.get_or_insert(tally.label, Set()).add(id) }
+}
+
+pub fn Index.remove(edit self, id: BlockId, palette: [Tally]) {
+  claim every label: Label, block: BlockId {
+    @touches(label, block)
+      == ((old self).touches(label, block) and not (block == id and lists(palette, label)))
+  }
+
+  _ = @locations.swap_remove(id)
+  for tally in palette {
+    edit ids = @touched.get(tally.label) else continue
+    _ = ids.swap_remove(id)
+    if ids.is_empty() { _ = @touched.swap_remove(tally.label) }
+  }
+}
+
+pub spec fn lists(palette: [Tally], label: Label) -> Bool {
+  any tally in palette { tally.label == label }
+}
+
+pub fn Index.extents(self) -> List<Extent> { @locations.map((_, location) => location.extent) }
