@@ -9,8 +9,9 @@ pub type Catalog { pub readonly grid: Grid, pub readonly labels: Labels, pub rea
   // A number that a palette mentions isn't free, so it can't be given to a new label.
   claim every label, _ in @index.touched { @labels.is_taken(label) }
 
-pub fn Catalog.new(grid: Grid) -> Catalog {
-  Catalog { grid, labels: Labels.new(grid.region().cube_count()), index: Index.new() }
+// Returns the catalog of a store that has no blocks yet.
+pub fn Catalog.new(grid: Grid, take labels: Labels) -> Catalog {
+  Catalog { grid, labels, index: Index.new() }
 }
 
 // Returns none if the index has a number that the labels don't.

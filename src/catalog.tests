@@ -4,7 +4,7 @@ const somewhere = Location { extent: Extent { start: 0, size: 1 }, checksum: 0 }
 
 // Returns two blocks of two cubes, which hold the labels 1, 2 and 2, 0. Label 2 is an alias of 1.
 fn after_a_merge() -> Catalog {
-  var catalog = Catalog.new(Grid { x: 4, y: 1, z: 1, block_side: 2 })
+  var catalog = Catalog.new(Grid { x: 4, y: 1, z: 1, block_side: 2 }, Labels.new(4))
   _ = catalog.labels.add(["skull", "jaw"])
   catalog.replace(0, Block.uniform(rock, 2), Block.pack([1, 2]), somewhere)
   catalog.replace(1, Block.uniform(rock, 2), Block.pack([2, 0]), somewhere)

@@ -1,21 +1,35 @@
-// The formats of a store's files. Everything is checked against a checksum as it's read.
+// The formats of a store's files:
+//
+//   labels   a Head, and then its checksum
+//   index    an Index, whose checksum is in the Head
+//   blocks   the Blocks, whose extents and checksums are in the Index
+//
+// So a file that was restored from another backup than the others fails a checksum too.
 
 import bytes { Bytes }
 import crc
-import ./geometry { Grid }
+import io
+import ./block { Block }
+import ./catalog { Catalog }
+import ./geometry { BlockId, Grid }
+import ./index { Index, Location }
 import ./labels { Labels }
 
-// What the file `labels` holds. It's all that adding, merging and listing labels have to read.
-pub data Head { grid: Grid, labels: Labels }
+// This is all that adding, merging and listing labels have to read. A store has no index until its
+// blocks are first edited.
+pub data Head { grid: Grid, labels: Labels, index_checksum: u32? = none }
 
 pub Head is Bytes { is_saved = true }
 
-pub type Damaged = labels
+pub type Damaged = labels | index | journal | block(BlockId)
 
 pub Damaged is Shown {
   fn text(self) -> LogLine {
     match self {
       :labels => "the file of labels is damaged"
+      :index => "the index is damaged"
+      :journal => "the journal is damaged"
+      :block(id) => "block {id} is damaged"
     }
   }
 }
@@ -38,4 +52,24 @@ pub fn Head.encode(self) -> List<u8> { seal(bytes.encode(self)) }
 pub fn Head.decode(sealed: [u8]) -> Head {
   contents = unseal(sealed) else fail Damaged.labels
   bytes.try_decode<Head>(contents) else fail Damaged.labels
+}
+
+pub fn decode_catalog(head: Head, encoded_index: [u8]) -> Catalog {
+  if head.index_checksum != checksum(encoded_index) { fail Damaged.index }
+  index = bytes.try_decode<Index>(encoded_index) else fail Damaged.index
+  Catalog.of(head.grid, head.labels, index) else fail Damaged.index
+}
+
+// Reads a block's bytes, which begin at `start` in the journal or in the file of blocks.
+pub fn read_encoded_block(file: io.File, start: Size, id: BlockId, location: Location) -> List<u8> {
+  claim if succeeds { checksum(result) == location.checksum }
+
+  encoded = file.read_exact(start, location.extent.size) else fail Damaged.block(id)
+  if checksum(encoded) != location.checksum { fail Damaged.block(id) }
+  encoded
+}
+
+pub fn read_block(file: io.File, start: Size, id: BlockId, location: Location) -> Block {
+  encoded = read_encoded_block(file, start, id, location)
+  bytes.try_decode<Block>(encoded) else fail Damaged.block(id)
 }

@@ -1,10 +1,17 @@
 // A store is a folder. Commands that read it share its lock, and those that edit it take turns.
 
+import bytes
+import file_changes
 import file_trees
 import io
-import ./files { Head }
-import ./geometry { Grid }
-import ./labels { Labels }
+import ./block { Block }
+import ./catalog { Catalog }
+import ./files { Damaged, Head }
+import ./geometry { BlockId, Grid }
+import ./index { Location }
+import ./journal { Journal }
+import ./labels { Label, Labels, Name, rock }
+import ./space { FreeSpace }
 
 pub type FolderError = no_store | not_empty
 
@@ -33,18 +40,106 @@ fn lock_store(folder: Path, is_shared: Bool) -> io.Lock {
   io.lock("{folder}/", shared: is_shared)
 }
 
+// Takes the lock, and finishes any edit that was interrupted after its commit.
+fn lock_to_edit(folder: Path) -> io.Lock {
+  lock = lock_store(folder, is_shared: false)
+  journal.apply(folder)
+  lock
+}
+
 fn load_head(folder: Path) -> Head { Head.decode(io.read("{folder}/labels")) }
 
 pub fn read_labels(folder: Path) -> Labels {
   _lock = lock_store(folder, is_shared: true)
-  load_head(folder).labels
+  if Journal.open(folder) is some(pending) { pending.head.labels } else { load_head(folder).labels }
 }
 
 // This replaces one small file, so it takes the same time however many blocks there are.
 pub fn change_labels<T: Owned, E>(folder: Path, change: fn(edit Labels) -> T fails E) -> T {
-  _lock = lock_store(folder, is_shared: false)
+  _lock = lock_to_edit(folder)
   var head = load_head(folder)
   answer = change(edit head.labels)
   io.save("{folder}/labels", head.encode())
   answer
+}
+
+// A store as of its last commit. If that's still in the journal, it's read from there, so reading
+// never writes, and works on a full disk.
+pub type Snapshot { pub readonly catalog: Catalog, blocks: io.File?, pending: Journal? }
+
+fn Snapshot.load(folder: Path) -> Snapshot {
+  blocks: io.File? = io.open("{folder}/blocks") catch io.Error { reason: :missing, .. } { none }
+  if Journal.open(folder) is some(pending) {
+    return Snapshot { catalog: pending.catalog(), blocks, pending }
+  }
+
+  head = load_head(folder)
+  catalog = if head.index_checksum is none {
+    Catalog.new(head.grid, head.labels)
+  } else {
+    files.decode_catalog(head, io.read("{folder}/index"))
+  }
+
+  Snapshot { catalog, blocks, pending: none }
+}
+
+pub fn Snapshot.block(self, id: BlockId) -> Block {
+  location = @catalog.index.locations.get(id)
+    else return Block.uniform(rock, @catalog.grid.block_region(id).cube_count())
+
+  if @pending is some(pending) and pending.starts.get(id) is some(start) {
+    return files.read_block(pending.file, start, id, location)
+  }
+
+  some(file) = @blocks else fail Damaged.block(id)
+  files.read_block(file, location.extent.start, id, location)
+}
+
+pub fn read<E>(folder: Path, look: fn(Snapshot) fails E) {
+  _lock = lock_store(folder, is_shared: true)
+  look(Snapshot.load(folder))
+}
+
+// An edit under way. Its blocks go straight into a draft of the journal, and aren't kept in memory.
+pub type Transaction { snapshot: Snapshot, space: FreeSpace, draft: journal.Draft }
+
+pub fn Transaction.catalog(self) -> read Catalog { @snapshot.catalog }
+pub fn Transaction.add_label(edit self, name: Name) -> Label { @snapshot.catalog.add_label(name) }
+
+// Replaces a block with what `change` makes of it. A transaction can do that once for each block.
+pub fn Transaction.rewrite(edit self, id: BlockId, change: fn(Block, Labels) -> Block) {
+  require not @draft.starts.has(id)
+
+  before = @snapshot.block(id)
+  after = change(before, @snapshot.catalog.labels)
+  if after == before { return }
+
+  is_all_rock = after.palette is [only] and only.label == rock
+  location: Location? = if is_all_rock { none } else { @write(id, after) }
+  @snapshot.catalog.replace(id, before, after, location)
+}
+
+fn Transaction.write(edit self, id: BlockId, block: Block) -> Location {
+  encoded = bytes.encode(block)
+  @draft.add(id, encoded)
+  extent = @space.place(encoded.size, @snapshot.catalog.index.locations.get(id)?.extent)
+  Location { extent, checksum: files.checksum(encoded) }
+}
+
+// Makes all of the edit or none of it. If `work` fails, the store is as it was.
+pub fn edit_blocks<E>(folder: Path, work: fn(edit Transaction) fails E) {
+  _lock = lock_to_edit(folder)
+  file_changes.save_by_writer("{folder}/journal", (edit out) => {
+    snapshot = Snapshot.load(folder)
+    space = FreeSpace.around(snapshot.catalog.index.extents())
+    var transaction = Transaction { snapshot, space, draft: journal.Draft.new(out.take()) }
+    work(edit transaction)
+    transaction.snapshot.catalog.release_aliases()
+    out = journal.Draft.finish(take transaction.draft, transaction.snapshot.catalog)
+  })
+
+  // The edit is committed, so it would be wrong to report it as failed.
+  journal.apply(folder) catch e {
+    Log.line("fossil: the edit is saved, but stays in the journal until the next one: {e}")
+  }
 }

@@ -1,0 +1,86 @@
+// The redo journal, which holds one whole edit:
+//
+//   the new blocks, one after another
+//   a Summary, and then its checksum
+//   8 bytes that say where the Summary starts
+//
+// It's written under another name, synced and renamed, and that rename commits the edit. Only then
+// are the other files changed. Applying it is safe to repeat, and it's removed last.
+
+import bytes { Bytes }
+import file_changes { Writer }
+import io
+import ./catalog { Catalog }
+import ./files { Damaged, Head }
+import ./geometry { BlockId }
+
+// `starts` says where each new block is in the journal. The index says where it's going.
+data Summary { head: Head, encoded_index: List<u8>, starts: Map<BlockId, Size> }
+
+Summary is Bytes { is_saved = true }
+
+pub type Draft { out: Writer, pub readonly starts: Map<BlockId, Size> = Map() }
+
+pub fn Draft.new(take out: Writer) -> Draft { Draft { out } }
+
+pub fn Draft.add(edit self, id: BlockId, encoded_block: [u8]) {
+  @starts[id] = @out.position()
+  @out.add(encoded_block)
+}
+
+pub fn Draft.finish(take self, catalog: Catalog) -> Writer {
+  encoded_index = bytes.encode(catalog.index)
+  index_checksum = files.checksum(encoded_index)
+  head = Head { grid: catalog.grid, labels: catalog.labels, index_checksum }
+
+  var out = take @out
+  summary_start = u64(out.position())
+  out.add(files.seal(bytes.encode(Summary { head, encoded_index, starts: @starts })))
+  out.add(summary_start.le_bytes())
+  out
+}
+
+pub type Journal {
+  pub readonly file: io.File,
+  pub readonly head: Head,
+  pub readonly starts: Map<BlockId, Size>,
+  encoded_index: List<u8>,
+}
+
+// Returns none if no edit is waiting to be applied.
+pub fn Journal.open(folder: Path) -> Journal? {
+  file = io.open("{folder}/journal") catch io.Error { reason: :missing, .. } { return none }
+  Summary { head, encoded_index, starts } = read_summary(file) else fail Damaged.journal
+  Journal { file, head, starts, encoded_index }
+}
+
+fn read_summary(file: io.File) -> Summary? {
+  end = try Size.of(file.size() - 8)
+  start = try (try file.read_exact(end, 8)).le_i64(0)
+  if not 0 <= start <= end { return none }
+  sealed = try file.read_exact(start, end - start)
+  bytes.try_decode<Summary>(try files.unseal(sealed))
+}
+
+pub fn Journal.catalog(self) -> Catalog { files.decode_catalog(@head, @encoded_index) }
+
+// Copies a committed edit into the store's files, if there is one. The caller holds the lock.
+pub fn apply(folder: Path) {
+  journal = Journal.open(folder) else return
+  index = journal.catalog().index
+
+  // This also syncs the folder. The journal's writer may have been killed before it did that, and
+  // no block may be overwritten while a power cut could still take the journal away.
+  blocks = io.open_to_write("{folder}/blocks")
+  for id, start in journal.starts {
+    location = index.locations.get(id) else fail Damaged.journal
+    encoded = files.read_encoded_block(journal.file, start, id, location)
+    blocks.write_at(location.extent.start, encoded)
+  }
+
+  blocks.resize(index.extents().map(extent => extent.end()).max() else 0)
+  blocks.sync()
+  io.save("{folder}/index", journal.encoded_index)
+  io.save("{folder}/labels", journal.head.encode())
+  io.remove("{folder}/journal")
+}
