@@ -20,10 +20,25 @@ pub data Point { x: Coordinate, y: Coordinate, z: Coordinate }
 // A run of coordinates, which includes both of its ends.
 pub data Span { first: Coordinate, last: Coordinate } where first <= last
 
+pub Span is Shown {
+  fn text(self) -> Text { "{@first}-{@last}" }
+}
+
+pub Span is FromText {
+  misfit = "must be a coordinate such as 3, or a range such as 3-9"
+
+  fn read(text: Str) -> Span? {
+    (start, end) = text.cut('-')
+    first = try Coordinate.of(try start.parse_digits(10))
+    last = try Coordinate.of(try (end else start).parse_digits(10))
+    if first <= last { Span { first, last } } else { none }
+  }
+}
+
 pub fn Span.length(self) -> Side { @last - @first + 1 }
 pub fn Span.has(self, at: Int) -> Bool { @first <= at <= @last }
 
-fn Span.overlap(self, other: Span) -> Span? {
+pub fn Span.overlap(self, other: Span) -> Span? {
   first = max(@first, other.first)
   last = min(@last, other.last)
   if first <= last { Span { first, last } } else { none }
@@ -40,6 +55,17 @@ pub fn Region.has(self, point: Point) -> Bool {
 
 pub fn Region.overlap(self, other: Region) -> Region? {
   Region { x: try @x.overlap(other.x), y: try @y.overlap(other.y), z: try @z.overlap(other.z) }
+}
+
+pub fn Region.corners(self) -> List<Point> {
+  var corners = List<Point>()
+  for z in [@z.first, @z.last] {
+    for y in [@y.first, @y.last] {
+      for x in [@x.first, @x.last] { corners.push(Point { x, y, z }) }
+    }
+  }
+
+  corners
 }
 
 // Returns where a cube comes in a list of the region's cubes, which goes along x first.

@@ -7,7 +7,9 @@ import io
 import ./files
 import ./geometry { BlockSide, Grid, Side }
 import ./labels { Label, LabelError, Name }
+import ./paint { Stroke }
 import ./reports
+import ./shapes { Shape }
 import ./store
 
 // Keeps a label for every cube of a fossil scan, in the folder STORE.
@@ -16,6 +18,7 @@ data Options { store: cli.File, command: Command }
 type Command =
   | create(x: Side, y: Side, z: Side, Create)  // make a store that's all rock
   | add(names: Names)                          // add labels, and print their numbers
+  | paint(label: Label, Shape)                 // give a label to every cube in a shape
   | merge(source: Label, target: Label)        // give all of the source's cubes to the target
   | volumes                                    // print each label's number, volume and name
 
@@ -31,12 +34,17 @@ Create is cli.Cli { block as "--block SIDE" }
 const refused: u8 = 1
 const storage_failed: u8 = 3
 
+fn paint_strokes(folder: Path, strokes: [Stroke]) {
+  store.edit_blocks(folder, (edit transaction) => paint.paint(edit transaction, strokes))
+}
+
 fn run(folder: Path, command: Command) {
   match command {
     :create(x, y, z, options) => store.create(folder, Grid { x, y, z, block_side: options.block })
     :add(names) => for label in store.change_labels(folder, (edit labels) => labels.add(names)) {
       Console.print("{label}")
     }
+    :paint(label, shape) => paint_strokes(folder, [Stroke { label, shape }])
     :merge(source, target) => {
       store.change_labels(folder, (edit labels) => labels.merge(source, target))
     }
@@ -49,7 +57,7 @@ fn main() -> u8 {
   run(options.store.path(), options.command) catch e {
     return io.report(
       match e {
-        LabelError(_) | store.FolderError(_) => refused
+        LabelError(_) | store.FolderError(_) | paint.OutsideGrid(_) => refused
         files.Damaged(_) | io.Error(_) => storage_failed
       },
       "fossil: {e}",

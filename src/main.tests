@@ -50,3 +50,22 @@ test "a store is made whole or not at all" with scenarios {
 test "a merge is made whole or not at all" with scenarios {
   with_store(() => check_all_or_nothing("scan merge 2 1", reads: ["scan volumes"]))
 }
+
+test "painting moves cubes from one label's volume to another's" with scenarios {
+  with_store(() => {
+    _ = fossil("paint 1 box 0-3 0-2 0")
+    _ = fossil("paint 2 ball 0 0 0 1")
+    expect fossil("volumes") == "0\t17\trock\n1\t9\tskull\n2\t4\tjaw\n3\t0\tfeather\n"
+  })
+}
+
+test "paint needs a live label and a shape in the grid" with scenarios {
+  with_store(() => {
+    _ = fossil("merge 2 1")
+    expect_failure("paint 2 box 0 0 0", 1, "label 2 was merged into label 1")
+    outside = "that's outside the grid, which has x 0-4, y 0-2 and z 0-1"
+    expect_failure("paint 1 box 0-5 0 0", 1, outside)
+    expect_failure("paint 1 ball 0 0 2 9", 1, outside)
+    expect run_command("scan paint 1 box 3-1 0 0").exit_code == 2
+  })
+}
