@@ -57,6 +57,8 @@ pub fn Region.overlap(self, other: Region) -> Region? {
   Region { x: try @x.overlap(other.x), y: try @y.overlap(other.y), z: try @z.overlap(other.z) }
 }
 
+pub fn Region.far_corner(self) -> Point { Point { x: @x.last, y: @y.last, z: @z.last } }
+
 pub fn Region.corners(self) -> List<Point> {
   var corners = List<Point>()
   for z in [@z.first, @z.last] {
@@ -80,6 +82,15 @@ pub fn Region.position_of(self, point: Point) -> Int {
 pub data Grid { x: Side, y: Side, z: Side, block_side: BlockSide }
 
 pub Grid is Bytes { is_saved = true }
+
+pub data OutsideGrid { grid: Grid }
+
+pub OutsideGrid is Shown {
+  fn text(self) -> LogLine {
+    all = @grid.region()
+    "that's outside the grid, which has x {all.x}, y {all.y} and z {all.z}"
+  }
+}
 
 pub fn Grid.region(self) -> Region {
   Region {

@@ -5,11 +5,12 @@
 import cli
 import io
 import ./files
-import ./geometry { BlockSide, Grid, Side }
+import ./geometry { BlockSide, Coordinate, Grid, OutsideGrid, Side, Span }
 import ./labels { Label, LabelError, Name }
 import ./paint { Stroke }
 import ./reports
 import ./shapes { Shape }
+import ./slice { Axis, Slice }
 import ./store
 
 // Keeps a label for every cube of a fossil scan, in the folder STORE.
@@ -20,16 +21,23 @@ type Command =
   | add(names: Names)                          // add labels, and print their numbers
   | paint(label: Label, Shape)                 // give a label to every cube in a shape
   | merge(source: Label, target: Label)        // give all of the source's cubes to the target
+  | slice(axis: Axis, at: Coordinate, Window)  // print one layer across the axis x, y or z
   | volumes                                    // print each label's number, volume and name
 
 data Create {
   block: BlockSide = 32,  // the cubes along each edge of a block
 }
 
+data Window {
+  columns: Span?,  // print just these columns, as in 100-139
+  rows: Span?,     // print just these rows
+}
+
 type Names = List<Name> where it.size > 0
 
 Options is cli.Cli { store as "STORE", command as "COMMAND" }
 Create is cli.Cli { block as "--block SIDE" }
+Window is cli.Cli { columns as "--columns RANGE", rows as "--rows RANGE" }
 
 const refused: u8 = 1
 const storage_failed: u8 = 3
@@ -48,6 +56,10 @@ fn run(folder: Path, command: Command) {
     :merge(source, target) => {
       store.change_labels(folder, (edit labels) => labels.merge(source, target))
     }
+    :slice(axis, at, window) => {
+      layer = Slice { axis, at, columns: window.columns, rows: window.rows }
+      store.read(folder, snapshot => io.with_stdout(add => slice.print(snapshot, layer, add)))
+    }
     :volumes => io.with_stdout(add => add(reports.volumes(store.read_labels(folder))))
   }
 }
@@ -57,7 +69,7 @@ fn main() -> u8 {
   run(options.store.path(), options.command) catch e {
     return io.report(
       match e {
-        LabelError(_) | store.FolderError(_) | paint.OutsideGrid(_) => refused
+        LabelError(_) | store.FolderError(_) | OutsideGrid(_) => refused
         files.Damaged(_) | io.Error(_) => storage_failed
       },
       "fossil: {e}",

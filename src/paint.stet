@@ -1,20 +1,12 @@
 // Gives a label to every cube in a shape.
 
 import ./block { Block }
-import ./geometry { BlockId, Point, Region }
+import ./geometry { BlockId, OutsideGrid, Point, Region }
 import ./labels { Label, Labels }
 import ./shapes { Shape }
 import ./store { Transaction }
 
 pub data Stroke { label: Label, shape: Shape }
-
-pub data OutsideGrid { grid: Region }
-
-pub OutsideGrid is Shown {
-  fn text(self) -> LogLine {
-    "that's outside the grid, which has x {@grid.x}, y {@grid.y} and z {@grid.z}"
-  }
-}
 
 // Paints the strokes in order. Each block is rewritten once, however many of them reach it.
 pub fn paint(edit transaction: Transaction, strokes: [Stroke]) {
@@ -22,7 +14,7 @@ pub fn paint(edit transaction: Transaction, strokes: [Stroke]) {
   var by_block = Map<BlockId, List<Stroke>>()
   for stroke in strokes {
     transaction.catalog().labels.check_live(stroke.label)
-    if not stroke.shape.fits(grid.region()) { fail OutsideGrid { grid: grid.region() } }
+    if not stroke.shape.fits(grid.region()) { fail OutsideGrid { grid } }
     for id in grid.blocks_in(stroke.shape.bounds()) { by_block.get_or_insert(id, []).push(stroke) }
   }
 

@@ -26,7 +26,7 @@ fn square(n: Int) -> Int { n * n }
 // A box has to lie inside the grid. A ball's center has to, and the rest is clipped.
 pub fn Shape.fits(self, grid: Region) -> Bool {
   match self {
-    :box(x, y, z) => grid.has(Point { x: x.last, y: y.last, z: z.last })
+    :box(x, y, z) => grid.has(Region { x, y, z }.far_corner())
     :ball(x, y, z, _) => grid.has(Point { x, y, z })
   }
 }
