@@ -34,6 +34,12 @@ pub fn Catalog.blocks_mentioning(self, is_chosen: fn(Label) -> Bool) -> List<Blo
   found.keys().sorted()
 }
 
+// Returns the blocks that may have cubes of a label, under its own number or an alias's.
+pub fn Catalog.blocks_of(self, label: Label) -> List<BlockId> {
+  if label == rock { return @grid.blocks_in(@grid.region()) }
+  @blocks_mentioning(stored => @labels.resolve(stored) == label)
+}
+
 // Accounts for a block that has changed. It has no location if it's now all rock.
 pub fn Catalog.replace(edit self, id: BlockId, before: Block, after: Block, location: Location?) {
   require after.palette.all(tally => @labels.is_taken(tally.label))

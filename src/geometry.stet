@@ -17,6 +17,25 @@ pub type BlockId = Int where it >= 0
 
 pub data Point { x: Coordinate, y: Coordinate, z: Coordinate }
 
+pub Point is Shown {
+  fn text(self) -> Text { "{@x},{@y},{@z}" }
+}
+
+pub Point is FromText {
+  misfit = "must be three coordinates, such as 4,0,12"
+
+  fn read(text: Str) -> Point? {
+    (x, y, z) = try read_three(text)
+    Point { x: try Coordinate.of(x), y: try Coordinate.of(y), z: try Coordinate.of(z) }
+  }
+}
+
+// Reads three integers with commas between them.
+pub fn read_three(text: Str) -> (Int, Int, Int)? {
+  [x, y, z] = text.split(',').list() else return none
+  (try x.to_int(), try y.to_int(), try z.to_int())
+}
+
 // A run of coordinates, which includes both of its ends.
 pub data Span { first: Coordinate, last: Coordinate } where first <= last
 

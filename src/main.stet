@@ -4,10 +4,12 @@
 
 import cli
 import io
+import ./cut
 import ./files
-import ./geometry { BlockSide, Coordinate, Grid, OutsideGrid, Side, Span }
+import ./geometry { BlockSide, Coordinate, Grid, OutsideGrid, Point, Side, Span }
 import ./labels { Label, LabelError, Name }
 import ./paint { Stroke }
+import ./plane { Direction, Plane }
 import ./reports
 import ./shapes { Shape }
 import ./slice { Axis, Slice }
@@ -21,11 +23,18 @@ type Command =
   | add(names: Names)                          // add labels, and print their numbers
   | paint(label: Label, Shape)                 // give a label to every cube in a shape
   | merge(source: Label, target: Label)        // give all of the source's cubes to the target
+  // give one side of a label a new label, and print its number
+  | cut(label: Label, name: Name, Cut)
   | slice(axis: Axis, at: Coordinate, Window)  // print one layer across the axis x, y or z
   | volumes                                    // print each label's number, volume and name
 
 data Create {
   block: BlockSide = 32,  // the cubes along each edge of a block
+}
+
+data Cut {
+  through: Point,     // a point on the plane
+  toward: Direction,  // the way that the plane faces, which is the new label's side
 }
 
 data Window {
@@ -37,6 +46,7 @@ type Names = List<Name> where it.size > 0
 
 Options is cli.Cli { store as "STORE", command as "COMMAND" }
 Create is cli.Cli { block as "--block SIDE" }
+Cut is cli.Cli { through as "--through X,Y,Z", toward as "--toward X,Y,Z" }
 Window is cli.Cli { columns as "--columns RANGE", rows as "--rows RANGE" }
 
 const refused: u8 = 1
@@ -56,6 +66,14 @@ fn run(folder: Path, command: Command) {
     :merge(source, target) => {
       store.change_labels(folder, (edit labels) => labels.merge(source, target))
     }
+    :cut(label, name, options) => {
+      plane = Plane { through: options.through, toward: options.toward }
+      piece = store.edit_blocks(
+        folder,
+        (edit transaction) => cut.cut(edit transaction, label, name, plane),
+      )
+      Console.print("{piece}")
+    }
     :slice(axis, at, window) => {
       layer = Slice { axis, at, columns: window.columns, rows: window.rows }
       store.read(folder, snapshot => io.with_stdout(add => slice.print(snapshot, layer, add)))
@@ -69,7 +87,7 @@ fn main() -> u8 {
   run(options.store.path(), options.command) catch e {
     return io.report(
       match e {
-        LabelError(_) | store.FolderError(_) | OutsideGrid(_) => refused
+        LabelError(_) | store.FolderError(_) | OutsideGrid(_) | cut.Missed(_) => refused
         files.Damaged(_) | io.Error(_) => storage_failed
       },
       "fossil: {e}",

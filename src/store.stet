@@ -127,13 +127,14 @@ fn Transaction.write(edit self, id: BlockId, block: Block) -> Location {
 }
 
 // Makes all of the edit or none of it. If `work` fails, the store is as it was.
-pub fn edit_blocks<E>(folder: Path, work: fn(edit Transaction) fails E) {
+pub fn edit_blocks<T: Owned, E>(folder: Path, work: fn(edit Transaction) -> T fails E) -> T {
   _lock = lock_to_edit(folder)
+  var answer: T? = none
   file_changes.save_by_writer("{folder}/journal", (edit out) => {
     snapshot = Snapshot.load(folder)
     space = FreeSpace.around(snapshot.catalog.index.extents())
     var transaction = Transaction { snapshot, space, draft: journal.Draft.new(out.take()) }
-    work(edit transaction)
+    answer = work(edit transaction)
     transaction.snapshot.catalog.release_aliases()
     out = journal.Draft.finish(take transaction.draft, transaction.snapshot.catalog)
   })
@@ -142,4 +143,6 @@ pub fn edit_blocks<E>(folder: Path, work: fn(edit Transaction) fails E) {
   journal.apply(folder) catch e {
     Log.line("fossil: the edit is saved, but stays in the journal until the next one: {e}")
   }
+
+  answer else panic("the journal is only saved once the work has succeeded")
 }

@@ -1,0 +1,54 @@
+// A plane, in whole numbers so that the side that a cube is on is exact.
+
+import ./geometry { Point, Region, read_three }
+
+pub data Direction { x: i32, y: i32, z: i32 }
+
+pub Direction is Shown {
+  fn text(self) -> Text { "{@x},{@y},{@z}" }
+}
+
+pub Direction is FromText {
+  misfit = "must be three 32-bit integers that aren't all 0, such as 1,0,-2"
+
+  fn read(text: Str) -> Direction? {
+    (x, y, z) = try read_three(text)
+    if x == 0 and y == 0 and z == 0 { return none }
+    Direction { x: try i32.of(x), y: try i32.of(y), z: try i32.of(z) }
+  }
+}
+
+// It goes through a point, at right angles to a direction.
+pub data Plane { through: Point, toward: Direction }
+
+// Whether a cube is on the side that the plane faces. One that's on the plane isn't.
+pub fn Plane.faces(self, point: Point) -> Bool {
+  Int(@toward.x) * (point.x - @through.x)
+      + Int(@toward.y) * (point.y - @through.y)
+      + Int(@toward.z) * (point.z - @through.z)
+    > 0
+}
+
+pub fn Plane.faces_any(self, region: Region) -> Bool {
+  claim if not result {
+    every point: Point { not (region.has(point) and @faces(point)) }
+  }
+
+  @faces(Point {
+    x: if @toward.x > 0 { region.x.last } else { region.x.first },
+    y: if @toward.y > 0 { region.y.last } else { region.y.first },
+    z: if @toward.z > 0 { region.z.last } else { region.z.first },
+  })
+}
+
+pub fn Plane.faces_all(self, region: Region) -> Bool {
+  claim if result {
+    every point: Point { not region.has(point) or @faces(point) }
+  }
+
+  @faces(Point {
+    x: if @toward.x > 0 { region.x.first } else { region.x.last },
+    y: if @toward.y > 0 { region.y.first } else { region.y.last },
+    z: if @toward.z > 0 { region.z.first } else { region.z.last },
+  })
+}
