@@ -6,6 +6,7 @@ import cli
 import io
 import ./cut
 import ./files
+import ./fold
 import ./geometry { BlockSide, Coordinate, Grid, OutsideGrid, Point, Side, Span }
 import ./labels { Label, LabelError, Name }
 import ./paint { Stroke }
@@ -25,8 +26,10 @@ type Command =
   | merge(source: Label, target: Label)        // give all of the source's cubes to the target
   // give one side of a label a new label, and print its number
   | cut(label: Label, name: Name, Cut)
+  | fold(Fold)  // rewrite the blocks that still mention a merged label
   | slice(axis: Axis, at: Coordinate, Window)  // print one layer across the axis x, y or z
-  | volumes                                    // print each label's number, volume and name
+  | volumes  // print each label's number, volume and name
+  | blocks(label: Label?)  // print the palettes of all stored blocks, or a label's
 
 data Create {
   block: BlockSide = 32,  // the cubes along each edge of a block
@@ -35,6 +38,10 @@ data Create {
 data Cut {
   through: Point,     // a point on the plane
   toward: Direction,  // the way that the plane faces, which is the new label's side
+}
+
+data Fold {
+  limit: Size?,  // stop after this many blocks
 }
 
 data Window {
@@ -47,6 +54,7 @@ type Names = List<Name> where it.size > 0
 Options is cli.Cli { store as "STORE", command as "COMMAND" }
 Create is cli.Cli { block as "--block SIDE" }
 Cut is cli.Cli { through as "--through X,Y,Z", toward as "--toward X,Y,Z" }
+Fold is cli.Cli { limit as "--limit BLOCKS" }
 Window is cli.Cli { columns as "--columns RANGE", rows as "--rows RANGE" }
 
 const refused: u8 = 1
@@ -74,11 +82,19 @@ fn run(folder: Path, command: Command) {
       )
       Console.print("{piece}")
     }
+    :fold(options) => {
+      done =
+        store.edit_blocks(folder, (edit transaction) => fold.fold(edit transaction, options.limit))
+      Console.print("folded {done.folded.with_noun("block", "blocks")}, {done.left} left")
+    }
     :slice(axis, at, window) => {
       layer = Slice { axis, at, columns: window.columns, rows: window.rows }
       store.read(folder, snapshot => io.with_stdout(add => slice.print(snapshot, layer, add)))
     }
     :volumes => io.with_stdout(add => add(reports.volumes(store.read_labels(folder))))
+    :blocks(label) => {
+      store.read(folder, snapshot => io.with_stdout(add => reports.blocks(snapshot, label, add)))
+    }
   }
 }
 

@@ -1,6 +1,8 @@
 // What the commands that read a store print.
 
-import ./labels { Labels }
+import io
+import ./labels { Label, Labels }
+import ./store { Snapshot }
 
 // Returns a line for each number that's taken, with a label's volume and name or an alias's target.
 pub fn volumes(labels: Labels) -> Text {
@@ -14,4 +16,18 @@ pub fn volumes(labels: Labels) -> Text {
   }
 
   lines
+}
+
+// Prints each stored block, or just those that a label touches, with its palette as it's stored.
+pub fn blocks(snapshot: Snapshot, only: Label?, add: fn([u8]) fails io.Error) {
+  labels = snapshot.catalog.labels
+  if only is some(label) { labels.check_live(label) }
+  for id in snapshot.catalog.blocks_mentioning(
+    stored => only is none or only == labels.resolve(stored)
+  ) {
+    block = snapshot.block(id)
+    region = snapshot.catalog.grid.block_region(id)
+    palette = block.palette.map(tally => "{tally.label}:{tally.count}").join(" ")
+    add("{id}\t{region.x} {region.y} {region.z}\t{block.width()}-bit\t{palette}\n")
+  }
 }
