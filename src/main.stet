@@ -15,15 +15,17 @@ import ./reports
 import ./shapes { Shape }
 import ./slice { Axis, Slice }
 import ./store
+import ./strokes
 
 // Keeps a label for every cube of a fossil scan, in the folder STORE.
 data Options { store: cli.File, command: Command }
 
 type Command =
   | create(x: Side, y: Side, z: Side, Create)  // make a store that's all rock
-  | add(names: Names)                          // add labels, and print their numbers
-  | paint(label: Label, Shape)                 // give a label to every cube in a shape
-  | merge(source: Label, target: Label)        // give all of the source's cubes to the target
+  | add(names: Names)  // add labels, and print their numbers
+  | paint(label: Label, Shape)  // give a label to every cube in a shape
+  | strokes  // paint each line of standard input, such as `2 ball 9 9 9 4`, as one edit
+  | merge(source: Label, target: Label)  // give all of the source's cubes to the target
   // give one side of a label a new label, and print its number
   | cut(label: Label, name: Name, Cut)
   | fold(Fold)  // rewrite the blocks that still mention a merged label
@@ -58,10 +60,11 @@ Fold is cli.Cli { limit as "--limit BLOCKS" }
 Window is cli.Cli { columns as "--columns RANGE", rows as "--rows RANGE" }
 
 const refused: u8 = 1
+const bad_input: u8 = 2
 const storage_failed: u8 = 3
 
-fn paint_strokes(folder: Path, strokes: [Stroke]) {
-  store.edit_blocks(folder, (edit transaction) => paint.paint(edit transaction, strokes))
+fn paint_strokes(folder: Path, in_order: [Stroke]) {
+  store.edit_blocks(folder, (edit transaction) => paint.paint(edit transaction, in_order))
 }
 
 fn run(folder: Path, command: Command) {
@@ -71,6 +74,7 @@ fn run(folder: Path, command: Command) {
       Console.print("{label}")
     }
     :paint(label, shape) => paint_strokes(folder, [Stroke { label, shape }])
+    :strokes => paint_strokes(folder, strokes.read(io.stdin()))
     :merge(source, target) => {
       store.change_labels(folder, (edit labels) => labels.merge(source, target))
     }
@@ -104,6 +108,7 @@ fn main() -> u8 {
     return io.report(
       match e {
         LabelError(_) | store.FolderError(_) | OutsideGrid(_) | cut.Missed(_) => refused
+        strokes.BadLine(_) => bad_input
         files.Damaged(_) | io.Error(_) => storage_failed
       },
       "fossil: {e}",

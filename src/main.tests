@@ -179,3 +179,20 @@ test "merging a label into rock erases it, and folding frees its room" with scen
     expect fossil("blocks") == "" and read_file("scan/blocks") == ""
   })
 }
+
+test "strokes are painted in order" with scenarios {
+  with_store(() => {
+    _ = fossil("strokes", input: "1 box 0-4 0-1 0-1\n\n2 ball 2 1 0 1\r\n 0  box 2 1 0")
+    expect fossil("slice z 0") == "1 1 2 1 1\n1 2 . 2 1\n. . 2 . .\n"
+  })
+}
+
+test "one bad stroke stops them all" with scenarios {
+  with_store(() => {
+    bad = each("1 box 0 0", "-1 box 0 0 0", "1 ball 0 0 0 -1", "1 box 0-1000000 0 0", "1")
+    message = "line 2 has to be LABEL box X Y Z, or LABEL ball X Y Z RADIUS"
+    expect_failure("strokes", 2, message, input: "1 box 0 0 0\n{bad}\n")
+    expect_failure("strokes", 1, "there's no label 9", input: "1 box 0 0 0\n9 box 1 1 1\n")
+    expect fossil("blocks") == ""
+  })
+}
