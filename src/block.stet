@@ -68,3 +68,13 @@ pub fn Block.unpack(self, labels: Labels) -> List<Label> {
   width = @width()
   List.filled_by(@cube_count(), position => resolved[bit_fields.get(@packed, width, position)])
 }
+
+// Counts the entries for each line of the palette, without trusting the counts that it has.
+pub fn Block.count_entries(self) -> List<Int> {
+  width = @width()
+  if width == 0 { return [@cube_count()] }
+
+  var counts = List.filled(@palette.size, 0)
+  for position in 0..@cube_count() { counts[bit_fields.get(@packed, width, position)] += 1 }
+  counts
+}

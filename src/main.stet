@@ -4,6 +4,7 @@
 
 import cli
 import io
+import ./audit
 import ./cut
 import ./files
 import ./fold
@@ -32,6 +33,7 @@ type Command =
   | slice(axis: Axis, at: Coordinate, Window)  // print one layer across the axis x, y or z
   | volumes  // print each label's number, volume and name
   | blocks(label: Label?)  // print the palettes of all stored blocks, or a label's
+  | check  // count every cube, and compare with the volumes and the index
 
 data Create {
   block: BlockSide = 32,  // the cubes along each edge of a block
@@ -99,6 +101,7 @@ fn run(folder: Path, command: Command) {
     :blocks(label) => {
       store.read(folder, snapshot => io.with_stdout(add => reports.blocks(snapshot, label, add)))
     }
+    :check => store.read(folder, snapshot => Console.print(audit.audit(snapshot)))
   }
 }
 
@@ -109,7 +112,7 @@ fn main() -> u8 {
       match e {
         LabelError(_) | store.FolderError(_) | OutsideGrid(_) | cut.Missed(_) => refused
         strokes.BadLine(_) => bad_input
-        files.Damaged(_) | io.Error(_) => storage_failed
+        files.Damaged(_) | audit.Mismatch(_) | io.Error(_) => storage_failed
       },
       "fossil: {e}",
     )

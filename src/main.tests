@@ -1,6 +1,6 @@
 // These tests run the real main on a simulated machine, with a store in the folder `scan`.
 import server/scenarios {
-  CommandResult, check_all_or_nothing, read_file, read_file_bytes, run_command,
+  CommandResult, check_all_or_nothing, read_file, read_file_bytes, run_command, write_file,
 }
 
 // Runs a command that has to succeed, and returns what it printed.
@@ -194,5 +194,38 @@ test "one bad stroke stops them all" with scenarios {
     expect_failure("strokes", 2, message, input: "1 box 0 0 0\n{bad}\n")
     expect_failure("strokes", 1, "there's no label 9", input: "1 box 0 0 0\n9 box 1 1 1\n")
     expect fossil("blocks") == ""
+  })
+}
+
+test "a flipped bit or a lost end is reported" (position: u16, bit: u8?) with scenarios {
+  with_store(() => {
+    paint_merged_sample()
+    expect fossil("check").starts_with("ok: 5 x 3 x 2 cubes, with 5 of 6 blocks stored")
+
+    // Painting all of the blocks afresh leaves no gaps, in which damage wouldn't matter.
+    _ = fossil("paint 0 box 0-4 0-2 0-1")
+    _ = fossil("paint 1 ball 2 1 0 2")
+    name = each("labels", "index", "blocks")
+    var contents = read_file_bytes("scan/{name}") else panic("the store has that file")
+    at = Int(position) % contents.size
+    if bit is some(n) { contents[at] ^= u8(1) << (n % 8) } else { contents.truncate(at) }
+    write_file("scan/{name}", contents)
+
+    for command in ["check", "slice z 0", "paint 3 box 0-4 0-2 0"] {
+      outcome = run_command("scan {command}")
+      expect outcome.exit_code == 3 and outcome.stderr.ends_with("is damaged\n")
+    }
+  })
+}
+
+test "a file from an older backup is reported" with scenarios {
+  with_store(() => {
+    _ = fossil("paint 1 box 0 0 0")
+    name = each("labels", "index", "blocks")
+    backup = read_file_bytes("scan/{name}") else panic("the store has that file")
+    _ = fossil("paint 2 box 0 0 0")
+    write_file("scan/{name}", backup)
+    message = if name == "blocks" { "block 0 is damaged" } else { "the index is damaged" }
+    expect_failure("slice z 0", 3, message)
   })
 }
