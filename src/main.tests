@@ -229,3 +229,12 @@ test "a file from an older backup is reported" with scenarios {
     expect_failure("slice z 0", 3, message)
   })
 }
+
+test "labels from before the first paint aren't taken for an empty store" with scenarios {
+  with_store(() => {
+    backup = read_file_bytes("scan/labels") else panic("the store has that file")
+    _ = fossil("paint 1 box 0 0 0")
+    write_file("scan/labels", backup)
+    expect_failure("paint 2 box 4 0 0", 3, "the index is damaged")
+  })
+}

@@ -74,7 +74,7 @@ fn Snapshot.load(folder: Path) -> Snapshot {
   }
 
   head = load_head(folder)
-  catalog = if head.index_checksum is none {
+  catalog = if head.index_checksum is none and not io.exists("{folder}/index") {
     Catalog.new(head.grid, head.labels)
   } else {
     files.decode_catalog(head, io.read("{folder}/index"))
