@@ -1,4 +1,5 @@
 // These tests run the real main on a simulated machine, with a store in the folder `scan`.
+import ./model { Model, Step }
 import server/scenarios {
   CommandResult, check_all_or_nothing, read_file, read_file_bytes, run_command, write_file,
 }
@@ -236,5 +237,67 @@ test "labels from before the first paint aren't taken for an empty store" with s
     _ = fossil("paint 1 box 0 0 0")
     write_file("scan/labels", backup)
     expect_failure("paint 2 box 4 0 0", 3, "the index is damaged")
+  })
+}
+
+fn field(line: Str, position: Int) -> Str { line.split('\t').get(position) else panic("{line}") }
+fn number_in(text: Str) -> Int { text.trim().to_int() else panic("{text} isn't a number") }
+
+fn numbers_in_palettes() -> List<Int> {
+  fossil("blocks")
+    .lines()
+    .flat_map(line => field(line, 3).words().map(n => number_in(n.cut(':').0)))
+}
+
+fn take_step(edit expected: Model, step: Step) {
+  mentioned = numbers_in_palettes()
+  outcome = run_command("scan {model.command(step)}")
+  is_numbering = outcome.exit_code == 0 and step is :add | :cut(_, _, _, _, _, _, _)
+  fresh = if is_numbering { number_in(outcome.stdout) } else { -1 }
+  expect not mentioned.has(fresh) and not expected.labels.has(fresh)
+
+  refusal = if step is :cut(_, _, _, _, 0, 0, 0) { 2 } else { 1 }
+  expect outcome.exit_code == if expected.apply(step, fresh) { 0 } else { refusal }
+}
+
+fn expect_same_as(expected: Model) {
+  var words = List<Text>()
+  for z in 0..model.size_z {
+    words.extend(fossil("slice z {z}").words().map(word => copy word))
+  }
+
+  expect words == expected.words()
+
+  listing = fossil("volumes")
+  live = listing.lines().filter(line => field(line, 1) != "-")
+  expect live.map(line => (number_in(field(line, 0)), number_in(field(line, 1))))
+    == expected.volumes()
+  expect fossil("check").starts_with("ok")
+}
+
+type Steps = List<Step> where it.size <= 24
+type SmallBlock = Int where 1 <= it <= 5
+
+// These leave three labels that share blocks, so that the generated steps have something to work
+// on.
+const opening: List<Step> = [
+  :add,
+  :add,
+  :add,
+  :ball(1, 1, 1, 1, 2),
+  :box(2, 2, 4, 0, 2, 0, 1),
+  :box(3, 0, 4, 2, 3, 1, 1),
+]
+
+test "the store agrees with a plain list of cubes" (side: SmallBlock, steps: Steps) with scenarios {
+  set_time_limit(120s)
+  with_machine(() => {
+    _ = fossil("create {model.size_x} {model.size_y} {model.size_z} --block {side}")
+    var expected = Model.new()
+    for step in opening { take_step(edit expected, step) }
+    for step in steps {
+      take_step(edit expected, step)
+      expect_same_as(expected)
+    }
   })
 }
