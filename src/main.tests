@@ -1,7 +1,8 @@
 // These tests run the real main on a simulated machine, with a store in the folder `scan`.
 import ./model { Model, Step }
 import server/scenarios {
-  CommandResult, check_all_or_nothing, read_file, read_file_bytes, run_command, write_file,
+  CommandResult, check_all_or_nothing, check_concurrent, read_file, read_file_bytes, run_command,
+  write_file,
 }
 
 // Runs a command that has to succeed, and returns what it printed.
@@ -299,5 +300,36 @@ test "the store agrees with a plain list of cubes" (side: SmallBlock, steps: Ste
       take_step(edit expected, step)
       expect_same_as(expected)
     }
+  })
+}
+
+// Between them, these edits widen, narrow, move, add and remove blocks of the merged sample.
+table Edit | arguments: Str {
+  add      | "scan add claw"
+  paint    | "scan paint 3 ball 1 1 0 1"
+  erase    | "scan paint 0 box 0-2 0-2 0-1"
+  merge    | "scan merge 1 3"
+  cut      | "scan cut 1 snout --through 2,1,0 --toward 2,1,0"
+  fold     | "scan fold"
+}
+
+const whole_state: List<Text> = [
+  "scan volumes", "scan slice z 0", "scan slice z 1", "scan blocks", "scan check",
+]
+
+test "whatever fails, an edit is made whole or not at all" with scenarios {
+  set_time_limit(120s)
+  with_store(() => {
+    paint_merged_sample()
+    check_all_or_nothing(each(Edit.all).arguments, reads: whole_state)
+  })
+}
+
+test "two commands at once act as if one ran after the other" with scenarios {
+  set_time_limit(120s)
+  commands = Edit.all.map(change => change.arguments) + ["scan slice z 0", "scan volumes"]
+  with_store(() => {
+    paint_merged_sample()
+    check_concurrent(each(commands), each(Edit.cut, Edit.merge).arguments, reads: whole_state)
   })
 }
