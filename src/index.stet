@@ -52,3 +52,6 @@ pub spec fn lists(palette: [Tally], label: Label) -> Bool {
 }
 
 pub fn Index.extents(self) -> List<Extent> { @locations.map((_, location) => location.extent) }
+
+// Returns the size that the file of blocks needs.
+pub fn Index.end(self) -> Size { @extents().map(extent => extent.end()).max() else 0 }

@@ -15,13 +15,14 @@ import ./files { Damaged, Head }
 import ./geometry { BlockId }
 
 // `starts` says where each new block is in the journal. The index says where it's going.
-data Summary { head: Head, encoded_index: List<u8>, starts: Map<BlockId, Size> }
+// `old_end` is the size that the file of blocks had before this edit.
+pub data Summary { head: Head, encoded_index: List<u8>, starts: Map<BlockId, Size>, old_end: Size }
 
 Summary is Bytes { is_saved = true }
 
-pub type Draft { out: Writer, pub readonly starts: Map<BlockId, Size> = Map() }
+pub type Draft { out: Writer, old_end: Size, pub readonly starts: Map<BlockId, Size> = Map() }
 
-pub fn Draft.new(take out: Writer) -> Draft { Draft { out } }
+pub fn Draft.new(take out: Writer, old_end: Size) -> Draft { Draft { out, old_end } }
 
 pub fn Draft.add(edit self, id: BlockId, encoded_block: [u8]) {
   @starts[id] = @out.position()
@@ -35,23 +36,19 @@ pub fn Draft.finish(take self, catalog: Catalog) -> Writer {
 
   var out = take @out
   summary_start = u64(out.position())
-  out.add(files.seal(bytes.encode(Summary { head, encoded_index, starts: @starts })))
+  summary = Summary { head, encoded_index, starts: @starts, old_end: @old_end }
+  out.add(files.seal(bytes.encode(summary)))
   out.add(summary_start.le_bytes())
   out
 }
 
-pub type Journal {
-  pub readonly file: io.File,
-  pub readonly head: Head,
-  pub readonly starts: Map<BlockId, Size>,
-  encoded_index: List<u8>,
-}
+pub type Journal { pub readonly file: io.File, pub readonly summary: Summary }
 
 // Returns none if no edit is waiting to be applied.
 pub fn Journal.open(folder: Path) -> Journal? {
   file = io.open("{folder}/journal") catch io.Error { reason: :missing, .. } { return none }
-  Summary { head, encoded_index, starts } = read_summary(file) else fail Damaged.journal
-  Journal { file, head, starts, encoded_index }
+  summary = read_summary(file) else fail Damaged.journal
+  Journal { file, summary }
 }
 
 fn read_summary(file: io.File) -> Summary? {
@@ -62,7 +59,9 @@ fn read_summary(file: io.File) -> Summary? {
   bytes.try_decode<Summary>(try files.unseal(sealed))
 }
 
-pub fn Journal.catalog(self) -> Catalog { files.decode_catalog(@head, @encoded_index) }
+pub fn Journal.catalog(self) -> Catalog {
+  files.decode_catalog(@summary.head, @summary.encoded_index)
+}
 
 // Copies a committed edit into the store's files, if there is one. The caller holds the lock.
 pub fn apply(folder: Path) {
@@ -72,15 +71,19 @@ pub fn apply(folder: Path) {
   // This also syncs the folder. The journal's writer may have been killed before it did that, and
   // no block may be overwritten while a power cut could still take the journal away.
   blocks = io.open_to_write("{folder}/blocks")
-  for id, start in journal.starts {
+
+  // If an earlier try's sync failed, the part that it added to the file can stay lost even when
+  // it's written again. Cutting that part off makes the system allocate it afresh.
+  blocks.resize(journal.summary.old_end)
+  for id, start in journal.summary.starts {
     location = index.locations.get(id) else fail Damaged.journal
     encoded = files.read_encoded_block(journal.file, start, id, location)
     blocks.write_at(location.extent.start, encoded)
   }
 
-  blocks.resize(index.extents().map(extent => extent.end()).max() else 0)
+  blocks.resize(index.end())
   blocks.sync()
-  io.save("{folder}/index", journal.encoded_index)
-  io.save("{folder}/labels", journal.head.encode())
+  io.save("{folder}/index", journal.summary.encoded_index)
+  io.save("{folder}/labels", journal.summary.head.encode())
   io.remove("{folder}/journal")
 }

@@ -51,7 +51,11 @@ fn load_head(folder: Path) -> Head { Head.decode(io.read("{folder}/labels")) }
 
 pub fn read_labels(folder: Path) -> Labels {
   _lock = lock_store(folder, is_shared: true)
-  if Journal.open(folder) is some(pending) { pending.head.labels } else { load_head(folder).labels }
+  if Journal.open(folder) is some(pending) {
+    pending.summary.head.labels
+  } else {
+    load_head(folder).labels
+  }
 }
 
 // This replaces one small file, so it takes the same time however many blocks there are.
@@ -87,7 +91,7 @@ pub fn Snapshot.block(self, id: BlockId) -> Block {
   location = @catalog.index.locations.get(id)
     else return Block.uniform(rock, @catalog.grid.block_region(id).cube_count())
 
-  if @pending is some(pending) and pending.starts.get(id) is some(start) {
+  if @pending is some(pending) and pending.summary.starts.get(id) is some(start) {
     return files.read_block(pending.file, start, id, location)
   }
 
@@ -133,7 +137,8 @@ pub fn edit_blocks<T: Owned, E>(folder: Path, work: fn(edit Transaction) -> T fa
   file_changes.save_by_writer("{folder}/journal", (edit out) => {
     snapshot = Snapshot.load(folder)
     space = FreeSpace.around(snapshot.catalog.index.extents())
-    var transaction = Transaction { snapshot, space, draft: journal.Draft.new(out.take()) }
+    draft = journal.Draft.new(out.take(), snapshot.catalog.index.end())
+    var transaction = Transaction { snapshot, space, draft }
     answer = work(edit transaction)
     transaction.snapshot.catalog.release_aliases()
     out = journal.Draft.finish(take transaction.draft, transaction.snapshot.catalog)

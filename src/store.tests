@@ -78,3 +78,51 @@ test "after a power cut, an edit is all there or not at all" {
   change_labels("scan", _ => {})
   expect cubes_now() == found and not io.exists("scan/journal")
 }
+
+// After a failed sync, a part of a file that was new stays lost even if it's written again. Only
+// full-sized blocks grow the file by enough to show that.
+test "a journal that's applied again after a disk error survives a power cut" {
+  create("scan", Grid { x: 32, y: 32, z: 32, block_side: 32 })
+  _ = change_labels("scan", (edit labels) => labels.add(["skull", "jaw"]))
+  striped = Block.pack(List.filled_by(32 * 32 * 32, i => u32(i % 3)))
+
+  Fs.failing_changes = [each(0..25)]
+  edit_blocks("scan", (edit transaction) => transaction.rewrite(0, (_, _) => striped)) catch _ {}
+  Fs.failing_changes = []
+  change_labels("scan", _ => {})
+  is_saved = read_labels("scan").volume(1) > 0
+
+  Disk.restart(0)
+  read("scan", snapshot => {
+    expect snapshot.block(0) == if is_saved { striped } else { Block.uniform(rock, 32 * 32 * 32) }
+  })
+}
+
+// Commits `second`, and then fails to apply it.
+fn leave_in_journal() {
+  create_sample()
+  set_cubes(first)
+  edit_blocks("scan", (edit transaction) => {
+    write_cubes(edit transaction, second)
+    Fs.denied = ["scan/index"]
+  })
+
+  Fs.denied = []
+  expect io.exists("scan/journal")
+}
+
+test "an edit that's still in the journal can be read on a full disk" {
+  leave_in_journal()
+  Fs.free_bytes = 0
+  expect cubes_now() == second
+}
+
+test "a damaged journal is reported, and kept" (position: u8) {
+  leave_in_journal()
+  var contents = io.read("scan/journal")
+  contents[Int(position) % contents.size] ^= 0x10
+  io.save("scan/journal", contents)
+  expect cubes_now() fails Damaged
+  expect change_labels("scan", _ => {}) fails Damaged
+  expect io.read("scan/journal") == contents
+}
