@@ -60,13 +60,19 @@ pub fn Block.stored_at(self, position: Size) -> Label {
   @palette[bit_fields.get(@packed, @width(), position)].label
 }
 
-// Returns each cube's label, with every alias resolved. Packing them again folds the block.
+// Returns each cube's label, with every alias resolved.
 pub fn Block.unpack(self, labels: Labels) -> List<Label> {
   resolved = @palette.map(tally => labels.resolve(tally.label))
   if resolved is [only] { return List.filled(@cube_count(), only) }
 
   width = @width()
   List.filled_by(@cube_count(), position => resolved[bit_fields.get(@packed, width, position)])
+}
+
+// Returns the block with each alias replaced by its target.
+pub fn Block.folded(self, labels: Labels) -> Block {
+  if @palette is [only] { return Block.uniform(labels.resolve(only.label), only.count) }
+  Block.pack(@unpack(labels))
 }
 
 // Counts the entries for each line of the palette, without trusting the counts that it has.

@@ -26,11 +26,12 @@ test "a uniform block is what packing would make" {
   expect Block.uniform(7, cube_count) == Block.pack(List.filled(cube_count, u32(7)))
 }
 
-test "unpacking resolves aliases, so packing again narrows the entries" {
+test "folding resolves aliases, and narrows the entries" {
   var labels = Labels.new(0)
   _ = labels.add(["a", "b"])
   labels.merge(2, 1)
-  folded = Block.pack(Block.pack([0, 1, 2, 2]).unpack(labels))
+  folded = Block.pack([0, 1, 2, 2]).folded(labels)
   expect folded.palette == [Tally { label: 0, count: 1 }, Tally { label: 1, count: 3 }]
   expect folded.width() == 1
+  expect Block.uniform(2, 8).folded(labels) == Block.uniform(1, 8)
 }

@@ -1,6 +1,5 @@
 // Rewrites the blocks that still mention an alias, which lets its number be used again.
 
-import ./block { Block }
 import ./store { Transaction }
 
 pub data Progress { folded: Size, left: Size }
@@ -10,7 +9,7 @@ pub fn fold(edit transaction: Transaction, max_blocks: Size?) -> Progress {
   waiting = catalog.blocks_mentioning(stored => catalog.labels.is_alias(stored))
   chosen = waiting.first_items(max_blocks else waiting.size)
   for id in chosen {
-    transaction.rewrite(id, (block, labels) => Block.pack(block.unpack(labels)))
+    transaction.rewrite(id, (block, labels) => block.folded(labels))
   }
 
   Progress { folded: chosen.size, left: waiting.size - chosen.size }
