@@ -9,6 +9,11 @@ pub const max_cubes = 32_768
 // A line of a palette: a label, and how many of the block's cubes have it.
 pub data Tally { label: Label, count: u16 }
 
+// How many cubes a palette counts for a label, under its own number and its aliases'.
+pub spec fn share(palette: [Tally], labels: Labels, label: Label) -> Int {
+  palette.sum(tally => if labels.resolve(tally.label) == label { Int(tally.count) } else { 0 })
+}
+
 // Each cube has an entry in `packed`, which is a position in the palette. The entries are only as
 // wide as the palette needs, so they widen as labels multiply, and narrow again as labels go.
 pub type Block { pub readonly palette: List<Tally>, packed: List<u8> }

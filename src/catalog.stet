@@ -1,9 +1,9 @@
 // All that a store knows without reading a block. It keeps the labels and the index in step.
 
-import ./block { Block }
+import ./block { Block, Tally, share }
 import ./geometry { BlockId, Grid }
-import ./index { Index, Location }
-import ./labels { Label, Labels, Name, rock }
+import ./index { Index, Location, lists }
+import ./labels { Label, Labels, Name, rock, same_numbers }
 
 pub type Catalog { pub readonly grid: Grid, pub readonly labels: Labels, pub readonly index: Index }
   // A number that a palette mentions isn't free, so it can't be given to a new label.
@@ -25,9 +25,17 @@ pub fn Catalog.of(grid: Grid, take labels: Labels, take index: Index) -> Catalog
 
 // Returns the stored blocks that mention a chosen number, in order. A block that's all rock isn't
 // stored.
-pub fn Catalog.blocks_mentioning(self, is_chosen: fn(Label) -> Bool) -> List<BlockId> {
+pub fn Catalog.blocks_mentioning(self, is_chosen: pure fn(Label) -> Bool) -> List<BlockId> {
+  claim every label: Label, id: BlockId {
+    if is_chosen(label) and @index.touches(label, id) { result.has(id) }
+  }
+
   var found = Set<BlockId>()
   for label, ids in @index.touched {
+    invariant every done: Label, id: BlockId {
+      if not _rest.has(done) and is_chosen(done) and @index.touches(done, id) { found.has(id) }
+    }
+
     if is_chosen(label) { found.add_all(ids) }
   }
 
@@ -36,6 +44,12 @@ pub fn Catalog.blocks_mentioning(self, is_chosen: fn(Label) -> Bool) -> List<Blo
 
 // Returns the blocks that may have cubes of a label, under its own number or an alias's.
 pub fn Catalog.blocks_of(self, label: Label) -> List<BlockId> {
+  claim if label != rock {
+    every stored: Label, id: BlockId {
+      if @index.touches(stored, id) and @labels.resolve(stored) == label { result.has(id) }
+    }
+  }
+
   if label == rock { return @grid.blocks_in(@grid.region()) }
   @blocks_mentioning(stored => @labels.resolve(stored) == label)
 }
@@ -44,14 +58,66 @@ pub fn Catalog.blocks_of(self, label: Label) -> List<BlockId> {
 pub fn Catalog.replace(edit self, id: BlockId, before: Block, after: Block, location: Location?) {
   require after.palette.all(tally => @labels.is_taken(tally.label))
 
-  for tally in before.palette { @labels.add_cubes(tally.label, -Int(tally.count)) }
-  for tally in after.palette { @labels.add_cubes(tally.label, tally.count) }
+  claim every label: Label {
+    @labels.volume(label)
+      == (old @labels).volume(label)
+        - share(before.palette, old @labels, label)
+        + share(after.palette, old @labels, label)
+  }
+
+  claim same_numbers(@labels, old @labels)
+
+  // The index has every number in the new palette, and loses nothing about other blocks.
+  claim if location is not none {
+    every tally in after.palette { @index.touches(tally.label, id) }
+  }
+
+  claim every label: Label, other: BlockId {
+    other == id or @index.touches(label, other) == (old @index).touches(label, other)
+  }
+
+  recount(edit @labels, before.palette, after.palette)
   @index.remove(id, before.palette)
   if location is some(stored) { @index.add(id, after.palette, stored) }
 }
 
+fn recount(edit labels: Labels, before: [Tally], after: [Tally]) {
+  claim same_numbers(labels, old labels)
+  claim every label: Label {
+    labels.volume(label)
+      == (old labels).volume(label)
+        - share(before, old labels, label)
+        + share(after, old labels, label)
+  }
+
+  for at, tally in before {
+    invariant same_numbers(labels, old labels)
+    invariant every label: Label {
+      labels.volume(label) == (old labels).volume(label) - share(before[..at], old labels, label)
+    }
+
+    labels.add_cubes(tally.label, -Int(tally.count))
+  }
+
+  for at, tally in after {
+    invariant same_numbers(labels, old labels)
+    invariant every label: Label {
+      labels.volume(label)
+        == (old labels).volume(label)
+          - share(before, old labels, label)
+          + share(after[..at], old labels, label)
+    }
+
+    labels.add_cubes(tally.label, tally.count)
+  }
+}
+
 // Frees the number of each alias that no palette mentions any more.
 pub fn Catalog.release_aliases(edit self) {
+  claim every label: Label { @labels.volume(label) == (old @labels).volume(label) }
+  claim every label, _ in @index.touched { @labels.resolve(label) == (old @labels).resolve(label) }
+  claim every label: Label { not @labels.is_alias(label) or @index.touched.has(label) }
+
   for number in 0..@labels.slots.size {
     label = u32(number)
     if @labels.is_alias(label) and not @index.touched.has(label) { @labels.release(label) }

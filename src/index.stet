@@ -29,6 +29,8 @@ pub fn Index.add(edit self, id: BlockId, palette: [Tally], location: Location) {
       == ((old self).touches(label, block) or (block == id and lists(palette, label)))
   }
 
+  claim every label, _ in @touched { (old @touched).has(label) or lists(palette, label) }
+
   @locations[id] = location
   for tally in palette { @touched.get_or_insert(tally.label, Set()).add(id) }
 }
@@ -38,6 +40,8 @@ pub fn Index.remove(edit self, id: BlockId, palette: [Tally]) {
     @touches(label, block)
       == ((old self).touches(label, block) and not (block == id and lists(palette, label)))
   }
+
+  claim every label, _ in @touched { (old @touched).has(label) }
 
   _ = @locations.swap_remove(id)
   for tally in palette {

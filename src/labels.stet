@@ -140,8 +140,21 @@ pub fn Labels.release(edit self, label: Label) {
   @slots[label] = :free
 }
 
+// Whether the two tables take the same numbers, and each stands for the same label in both.
+pub spec fn same_numbers(a: Labels, b: Labels) -> Bool {
+  every label: Label {
+    a.is_taken(label) == b.is_taken(label) and a.resolve(label) == b.resolve(label)
+  }
+}
+
 // Changes the volume of the label that a stored number stands for. `count` may be negative.
 pub fn Labels.add_cubes(edit self, stored: Label, count: Int) {
+  claim every other: Label {
+    @volume(other) == (old self).volume(other) + if other == @resolve(stored) { count } else { 0 }
+  }
+
+  claim same_numbers(self, old self)
+
   label = @resolve(stored)
   @set_volume(label, @volume(label) + count)
 }
