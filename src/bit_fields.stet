@@ -11,13 +11,14 @@ pub fn width_for(choices: Int) -> Width {
   u64(choices - 1).bit_width()
 }
 
-// The four spare bytes at the end let even the last number be read with one 32-bit load.
-pub fn packed_size(count: Size, width: Width) -> Int { count * width / 8 + 4 }
+// These come at the end, and let even the last number be read with one 32-bit load.
+pub const spare_bytes = 4
+
+pub fn packed_size(count: Size, width: Width) -> Int { count * width / 8 + spare_bytes }
 
 pub fn pack(numbers: [u16], width: Width) -> List<u8> {
-  tested claim if numbers.all(number => Int(number) < 1 << width) {
-    every i, number in numbers { get(result, width, i) == number }
-  }
+  proved require every number in numbers { Int(number) < 1 << width }
+  tested claim every i, number in numbers { get(result, width, i) == number }
 
   var packed = List.filled(packed_size(numbers.size, width), u8(0))
   var pending = u64(0), pending_bits = 0, at = 0

@@ -14,21 +14,33 @@ pub spec fn share(palette: [Tally], labels: Labels, label: Label) -> Int {
   palette.sum(tally => if labels.resolve(tally.label) == label { Int(tally.count) } else { 0 })
 }
 
+// Whether a palette gives each number as many cubes as have it.
+pub spec fn counts_exactly(palette: [Tally], cubes: [Label]) -> Bool {
+  every label: Label {
+    palette.sum(tally => if tally.label == label { Int(tally.count) } else { 0 })
+      == cubes.count(cube => cube == label)
+  }
+}
+
 // Each cube has an entry in `packed`, which is a position in the palette. The entries are only as
 // wide as the palette needs, so they widen as labels multiply, and narrow again as labels go.
 pub type Block { pub readonly palette: List<Tally>, packed: List<u8> }
-  where 1 <= palette.size <= max_cubes
+  where 1 <= palette.size <= max_cubes, packed.size >= bit_fields.spare_bytes
 
 pub Block is Bytes { is_saved = true }
 
 pub fn Block.uniform(label: Label, cube_count: Int) -> Block {
   require 1 <= cube_count <= max_cubes
 
+  claim result.palette is [only] and only.label == label and only.count == cube_count
+
   Block { palette: [Tally { label, count: u16(cube_count) }], packed: bit_fields.pack([], 0) }
 }
 
 pub fn Block.pack(cubes: [Label]) -> Block {
   require 1 <= cubes.size <= max_cubes
+
+  claim counts_exactly(result.palette, cubes)
 
   (palette, entries) = make_palette(cubes)
   Block { packed: bit_fields.pack(entries, bit_fields.width_for(palette.size)), palette }
@@ -37,15 +49,35 @@ pub fn Block.pack(cubes: [Label]) -> Block {
 // Returns the cubes' palette, in the order that the labels first appear, and each cube's entry.
 fn make_palette(cubes: [Label]) -> (List<Tally>, List<u16>) {
   require cubes.size <= max_cubes
+  claim counts_exactly(result.0, cubes)
+  claim result.1.size == cubes.size
+  claim every i, entry in result.1 { entry < result.0.size and result.0[entry].label == cubes[i] }
 
   var palette = List<Tally>(), positions = Map<Label, Int>()
   var entries = List.filled(cubes.size, u16(0)), start = 0
 
   // Neighbors mostly have the same label, so it's looked up once for each run.
   while start < cubes.size {
+    invariant 0 <= start <= cubes.size and entries.size == cubes.size
+    invariant every known, at in positions { 0 <= at < palette.size and palette[at].label == known }
+    invariant every i in 0..start {
+      entries[i] < palette.size and palette[entries[i]].label == cubes[i]
+    }
+
+    invariant counts_exactly(palette, cubes[..start])
+
     label = cubes[start]
     var end = start + 1
-    while end < cubes.size and cubes[end] == label { end += 1 }
+    while end < cubes.size and cubes[end] == label {
+      invariant start < end <= cubes.size and every i in start..end { cubes[i] == label }
+      invariant every other: Label {
+        cubes[..end].count(cube => cube == other)
+          == cubes[..start].count(cube => cube == other)
+            + if other == label { end - start } else { 0 }
+      }
+
+      end += 1
+    }
 
     position = positions.get_or_insert(label, palette.size)
     if position == palette.size { palette.push(Tally { label, count: 0 }) }
@@ -67,6 +99,8 @@ pub fn Block.stored_at(self, position: Size) -> Label {
 
 // Returns each cube's label, with every alias resolved.
 pub fn Block.unpack(self, labels: Labels) -> List<Label> {
+  claim every i, label in result { label == labels.resolve(@stored_at(i)) }
+
   resolved = @palette.map(tally => labels.resolve(tally.label))
   if resolved is [only] { return List.filled(@cube_count(), only) }
 

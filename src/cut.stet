@@ -1,7 +1,7 @@
 // Splits a label in two by a plane.
 
 import ./block { Block }
-import ./geometry { Point, Region }
+import ./geometry { Point, Region, positions_differ }
 import ./labels { Label, Labels, Name }
 import ./plane { Plane }
 import ./store { Transaction }
@@ -45,11 +45,38 @@ fn cut_block(block: Block, labels: Labels, region: Region, plan: Cut) -> Block {
 fn cut_cubes(edit cubes: [Label], region: Region, plan: Cut) {
   require cubes.size == region.cube_count()
 
+  // No other label gains or loses a cube.
+  claim every i, cube in cubes {
+    cube == (old cubes)[i] or ((old cubes)[i] == plan.chosen and cube == plan.piece)
+  }
+
+  claim is_cut_up_to(cubes.size, cubes, old cubes, region, plan)
+
   var position = 0
   for z in region.z.first..region.z.last + 1 {
+    invariant position == (z - region.z.first) * region.y.length() * region.x.length()
+    invariant is_cut_up_to(position, cubes, old cubes, region, plan)
+
     for y in region.y.first..region.y.last + 1 {
+      invariant position
+        == ((z - region.z.first) * region.y.length() + (y - region.y.first)) * region.x.length()
+      invariant is_cut_up_to(position, cubes, old cubes, region, plan)
+
       for x in region.x.first..region.x.last + 1 {
-        if cubes[position] == plan.chosen and plan.plane.faces(Point { x, y, z }) {
+        invariant position
+          == ((z - region.z.first) * region.y.length() + (y - region.y.first)) * region.x.length()
+            + (x - region.x.first)
+        invariant is_cut_up_to(position, cubes, old cubes, region, plan)
+
+        point = Point { x, y, z }
+        prove position == region.position_of(point)
+        prove every other: Point {
+          not region.has(other) or other == point or region.position_of(other) != position
+        } by {
+          positions_differ(region, point, other)
+        }
+
+        if cubes[position] == plan.chosen and plan.plane.faces(point) {
           cubes[position] = plan.piece
         }
 
@@ -57,4 +84,23 @@ fn cut_cubes(edit cubes: [Label], region: Region, plan: Cut) {
       }
     }
   }
+}
+
+// Of the cubes before `end`, just the chosen ones that the plane faces have become the new piece.
+// The cubes from there on are as they were.
+spec fn is_cut_up_to(end: Int, cubes: [Label], before: [Label], region: Region, plan: Cut) -> Bool {
+  cubes.size == before.size
+    and cubes.size == region.cube_count()
+    and every i in 0..cubes.size { i < end or cubes[i] == before[i] }
+    and every point: Point {
+      if region.has(point) and region.position_of(point) < end {
+        at = region.position_of(point)
+        cubes[at]
+          == if before[at] == plan.chosen and plan.plane.faces(point) {
+            plan.piece
+          } else {
+            before[at]
+          }
+      }
+    }
 }

@@ -92,9 +92,35 @@ pub fn Region.corners(self) -> List<Point> {
 // Returns where a cube comes in a list of the region's cubes, which goes along x first.
 pub fn Region.position_of(self, point: Point) -> Int {
   require @has(point)
+  claim 0 <= result < @cube_count()
 
   row = (point.z - @z.first) * @y.length() + (point.y - @y.first)
   row * @x.length() + (point.x - @x.first)
+}
+
+pub proof fn positions_differ(region: Region, a: Point, b: Point) {
+  claim if region.has(a) and region.has(b) and a != b {
+    region.position_of(a) != region.position_of(b)
+  }
+
+  if region.has(a) and region.has(b) {
+    height = region.y.length()
+    row_a = (a.z - region.z.first) * height + (a.y - region.y.first)
+    row_b = (b.z - region.z.first) * height + (b.y - region.y.first)
+    digits_are_unique(
+      height,
+      a.z - region.z.first,
+      a.y - region.y.first,
+      b.z - region.z.first,
+      b.y - region.y.first,
+    )
+    digits_are_unique(region.x.length(), row_a, a.x - region.x.first, row_b, b.x - region.x.first)
+  }
+}
+
+proof fn digits_are_unique(base: Int, high_a: Int, low_a: Int, high_b: Int, low_b: Int) {
+  require 0 <= low_a < base, 0 <= low_b < base
+  claim if high_a * base + low_a == high_b * base + low_b { high_a == high_b and low_a == low_b }
 }
 
 // The size of a scan in cubes. A block at one of its far edges is cut short to fit.
