@@ -65,6 +65,13 @@ pub fn Journal.catalog(self) -> Catalog {
 
 // Copies a committed edit into the store's files, if there is one. The caller holds the lock.
 pub fn apply(folder: Path) {
+  // The journal stays until the blocks are synced, and the index and the labels are saved.
+  claim before io.remove(_, _) {
+    io.File.sync returned _ and io.save.calls.size == 2 and io.save never failed
+  }
+
+  claim before io.File.write_at(_, _, _) { io.File.sync never called }
+
   journal = Journal.open(folder) else return
   index = journal.catalog().index
 
