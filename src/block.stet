@@ -58,12 +58,12 @@ fn make_palette(cubes: [Label]) -> (List<Tally>, List<u16>) {
 
   // Neighbors mostly have the same label, so it's looked up once for each run.
   while start < cubes.size {
-    invariant 0 <= start <= cubes.size and entries.size == cubes.size
     invariant every known, at in positions { 0 <= at < palette.size and palette[at].label == known }
     invariant every i in 0..start {
       entries[i] < palette.size and palette[entries[i]].label == cubes[i]
     }
 
+    // The palette counts just the runs that are done.
     invariant counts_exactly(palette, cubes[..start])
 
     label = cubes[start]

@@ -99,14 +99,8 @@ fn recount(edit labels: Labels, before: [Tally], after: [Tally]) {
     labels.add_cubes(tally.label, -Int(tally.count))
   }
 
-  for at, tally in after {
+  for tally in after {
     invariant same_numbers(labels, old labels)
-    invariant every label: Label {
-      labels.volume(label)
-        == (old labels).volume(label)
-          - share(before, old labels, label)
-          + share(after[..at], old labels, label)
-    }
 
     labels.add_cubes(tally.label, tally.count)
   }

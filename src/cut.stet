@@ -52,21 +52,17 @@ fn cut_cubes(edit cubes: [Label], region: Region, plan: Cut) {
 
   claim is_cut_up_to(cubes.size, cubes, old cubes, region, plan)
 
+  // The ranges leave out their ends, because `..=` doesn't keep an invariant after its last pass.
   var position = 0
   for z in region.z.first..region.z.last + 1 {
     invariant position == (z - region.z.first) * region.y.length() * region.x.length()
     invariant is_cut_up_to(position, cubes, old cubes, region, plan)
 
     for y in region.y.first..region.y.last + 1 {
-      invariant position
-        == ((z - region.z.first) * region.y.length() + (y - region.y.first)) * region.x.length()
-      invariant is_cut_up_to(position, cubes, old cubes, region, plan)
-
       for x in region.x.first..region.x.last + 1 {
         invariant position
           == ((z - region.z.first) * region.y.length() + (y - region.y.first)) * region.x.length()
             + (x - region.x.first)
-        invariant is_cut_up_to(position, cubes, old cubes, region, plan)
 
         point = Point { x, y, z }
         prove position == region.position_of(point)

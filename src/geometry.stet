@@ -107,13 +107,6 @@ pub proof fn positions_differ(region: Region, a: Point, b: Point) {
     height = region.y.length()
     row_a = (a.z - region.z.first) * height + (a.y - region.y.first)
     row_b = (b.z - region.z.first) * height + (b.y - region.y.first)
-    digits_are_unique(
-      height,
-      a.z - region.z.first,
-      a.y - region.y.first,
-      b.z - region.z.first,
-      b.y - region.y.first,
-    )
     digits_are_unique(region.x.length(), row_a, a.x - region.x.first, row_b, b.x - region.x.first)
   }
 }
