@@ -16,3 +16,22 @@
 4. An edit happens completely or not at all, and one that has succeeded is never lost.
 5. Folding never changes what a slice or a volume shows.
 6. A damaged file is reported, and is never shown to me as if it were my fossil.
+
+## Other rules that a user would notice
+- A side of the grid is at most 1,000,000 cubes, so that every volume fits in 64 bits.
+- A store is only created in a folder that's empty or missing.
+- A new label gets the lowest free number. An alias's number is freed by the first paint, cut or fold
+  that ends with no palette mentioning it.
+- A command that names a merged label is refused, since its number may soon mean something else.
+- Rock can be painted and cut, but not merged into another label.
+- A label with no cubes stays until it's merged. Two labels may have the same name. A name can't be
+  blank or have control characters.
+- A cut that would leave either side empty is refused.
+- A box has to lie inside the grid. A ball's center has to, and the rest of it is clipped.
+- Commands on one store wait their turn, and an edit waits for a slice that's still being printed.
+- An edit that reached the journal has succeeded. If the disk then fails, it warns and exits with 0,
+  reads see the edit, and the next edit finishes applying it.
+- An edit that was killed, or that exited with 3, may have happened, but only as a whole.
+- Room that blocks give up is reused by later edits. The file of blocks only shrinks from its end.
+- Damage is reported by the commands that read the damaged part, and nothing repairs it. A slice may
+  have printed its earlier rows by then.
