@@ -26,12 +26,10 @@ fossil scan cut 2 tail --through 12,0,0 --toward -1,0,0    # prints its number: 
 fossil scan slice z 2
 fossil scan volumes
 ```
+
+The last two commands print:
+
 ```text
-1
-2
-3
-4
-5
 . . . . . . . . . . . . . . 4 4 4 4 4 4 4 4 4 . . . 1 . . . . .
 . . . . . . . . . . . . . . 4 4 4 4 4 4 4 4 4 . . 1 1 1 . . . .
 4 4 4 4 4 4 . . . . . . . . 4 4 4 4 4 4 4 4 4 . 1 1 1 1 1 1 1 1
@@ -84,15 +82,15 @@ under 200 MB of memory. Memory grows with the number of blocks that are stored o
 spans, and a cut of rock spans the whole grid.
 
 ## What's proved
-- **Merges.** A merge gives the source's cubes and volume to the target, and changes no other label.
-  An alias always leads straight to a live label.
+- **Merges.** A merge gives the source's cubes and volume to the target, and changes no other
+  label's. An alias always leads straight to a live label.
 - **Volumes.** Packing a block counts each label's cubes exactly. Replacing a block changes each
   volume by just the difference between the two palettes' counts, with aliases included. That the
   volumes therefore stay exact across whole commands is only tested.
 - **Cuts.** For any label but rock, a cut finds every block that the index lists for it or for its
   aliases. Unpacking a block resolves its aliases. In an unpacked block, the cut moves exactly the
-  chosen label's cubes that the plane faces, and no others. The code that joins these steps, and its
-  shortcut for a block that moves whole, are only tested.
+  chosen label's cubes that the plane faces, and no others. The formula for a plane's side, the code
+  that joins these steps, and its shortcut for a block that moves whole are only tested.
 - **Label numbers.** A new label gets a number that's free, and no number that the index mentions is
   free. Storing a block puts all of its palette in the index, and leaves other blocks' entries alone.
 - **The journal** isn't removed until the blocks have been synced and two files have been saved. That

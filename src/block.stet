@@ -99,6 +99,7 @@ pub fn Block.stored_at(self, position: Size) -> Label {
 
 // Returns each cube's label, with every alias resolved.
 pub fn Block.unpack(self, labels: Labels) -> List<Label> {
+  claim result.size == @cube_count()
   claim every i, label in result { label == labels.resolve(@stored_at(i)) }
 
   resolved = @palette.map(tally => labels.resolve(tally.label))

@@ -71,7 +71,7 @@ pub fn Labels.check_live(self, label: Label) {
 
 // Adds an empty label for each name, with the lowest numbers that are free.
 pub fn Labels.add(edit self, names: [Name]) -> List<Label> {
-  claim result.size == names.size
+  claim result.size == names.size and result.all_distinct(label => label)
   claim every label in result {
     not (old self).is_taken(label) and @is_live(label) and @volume(label) == 0
   }
