@@ -244,40 +244,41 @@ test "labels from before the first paint aren't taken for an empty store" with s
 fn field(line: Str, position: Int) -> Str { line.split('\t').get(position) else panic("{line}") }
 fn number_in(text: Str) -> Int { text.trim().to_int() else panic("{text} isn't a number") }
 
-fn numbers_in_palettes() -> List<Int> {
-  fossil("blocks")
-    .lines()
-    .flat_map(line => field(line, 3).words().map(n => number_in(n.cut(':').0)))
+// Returns the numbers in each stored block's palette.
+fn palettes() -> List<List<Int>> {
+  fossil("blocks").lines().map(line => field(line, 3).words().map(n => number_in(n.cut(':').0)))
 }
 
 fn take_step(edit expected: Model, step: Step) {
-  mentioned = numbers_in_palettes()
-  outcome = run_command("scan {model.command(step)}")
-  is_numbering = outcome.exit_code == 0 and step is :add | :cut(_, _, _, _, _, _, _)
-  fresh = if is_numbering { number_in(outcome.stdout) } else { -1 }
-  expect not mentioned.has(fresh) and not expected.labels.has(fresh)
+  before = palettes()
+  outcome = run_command("scan {expected.command(step)}")
+  some(printed) = expected.apply(step, before) else {
+    expect outcome.exit_code == if step is :cut(_, _, _, _, 0, 0, 0) { 2 } else { 1 }
+    expect outcome.stdout == "" and palettes() == before
+    return
+  }
 
-  refusal = if step is :cut(_, _, _, _, 0, 0, 0) { 2 } else { 1 }
-  expect outcome.exit_code == if expected.apply(step, fresh) { 0 } else { refusal }
+  expect outcome == CommandResult { exit_code: 0, stdout: printed }
+  if step is :add | :cut(_, _, _, _, _, _, _) {
+    expect not before.any(palette => palette.has(number_in(printed)))
+  }
+
+  if step is not :add | :merge(_, _) { expected.release(palettes()) }
+  if step is :fold(none) { expect expected.aliases.is_empty() }
 }
 
 fn expect_same_as(expected: Model) {
   var words = List<Text>()
-  for z in 0..model.size_z {
+  for z in 0..expected.grid.z {
     words.extend(fossil("slice z {z}").words().map(word => copy word))
   }
 
   expect words == expected.words()
-
-  listing = fossil("volumes")
-  live = listing.lines().filter(line => field(line, 1) != "-")
-  expect live.map(line => (number_in(field(line, 0)), number_in(field(line, 1))))
-    == expected.volumes()
+  expect fossil("volumes") == expected.volumes()
   expect fossil("check").starts_with("ok")
 }
 
 type Steps = List<Step> where it.size <= 24
-type SmallBlock = Int where 1 <= it <= 5
 
 // These leave three labels that share blocks, so that the generated steps have something to work
 // on.
@@ -285,22 +286,32 @@ const opening: List<Step> = [
   :add,
   :add,
   :add,
-  :ball(1, 1, 1, 1, 2),
-  :box(2, 2, 4, 0, 2, 0, 1),
-  :box(3, 0, 4, 2, 3, 1, 1),
+  :paint(:ball(1, 1, 1, 1, 2)),
+  :paint(:box(2, 2, 4, 0, 2, 0, 1)),
+  :paint(:box(3, 0, 4, 2, 3, 1, 1)),
 ]
 
-test "the store agrees with a plain list of cubes" (side: SmallBlock, steps: Steps) with scenarios {
-  set_time_limit(120s)
+fn compare_with_model(grid: model.Grid, steps: [Step]) {
   with_machine(() => {
-    _ = fossil("create {model.size_x} {model.size_y} {model.size_z} --block {side}")
-    var expected = Model.new()
+    _ = fossil("create {grid.x} {grid.y} {grid.z} --block {grid.block_side}")
+    var expected = Model.new(grid)
     for step in opening { take_step(edit expected, step) }
     for step in steps {
       take_step(edit expected, step)
       expect_same_as(expected)
     }
   })
+}
+
+// Most drawn grids are thin, so this one gives cuts more room.
+test "the store agrees with a plain list of cubes" (side: model.Side, steps: Steps) with scenarios {
+  set_time_limit(120s)
+  compare_with_model(model.Grid { x: 5, y: 4, z: 3, block_side: side }, steps)
+}
+
+test "a grid of any shape agrees with it too" (grid: model.Grid, steps: Steps) with scenarios {
+  set_time_limit(120s)
+  compare_with_model(grid, steps)
 }
 
 // Between them, these edits widen, narrow, move, add and remove blocks of the merged sample.

@@ -1,54 +1,72 @@
 // A slow, plain model of a store, written from the spec. It calls none of the program's code.
 
-pub const size_x = 5
-pub const size_y = 4
-pub const size_z = 3
+pub type Side = Int where 1 <= it <= 7
+pub data Grid { x: Side, y: Side, z: Side, block_side: Side }
 
-pub type X = Int where 0 <= it < size_x
-pub type Y = Int where 0 <= it < size_y
-pub type Z = Int where 0 <= it < size_z
-pub type Number = Int where 0 <= it <= 4
+// A coordinate, which wraps around at the grid's edge so that a step suits any grid.
+pub type Place = Int where 0 <= it < 7
+pub type Number = Int where 0 <= it <= 5
 pub type Slope = Int where -2 <= it <= 2
 pub type Reach = Int where 0 <= it <= 3
 
+pub type Stroke =
+  | box(Number, Place, Place, Place, Place, Place, Place)
+  | ball(Number, Place, Place, Place, Reach)
+
 pub type Step =
   | add
-  | box(Number, X, X, Y, Y, Z, Z)
-  | ball(Number, X, Y, Z, Reach)
+  | paint(Stroke)
   | merge(Number, Number)
-  | cut(Number, X, Y, Z, Slope, Slope, Slope)
+  | cut(Number, Place, Place, Place, Slope, Slope, Slope)
   | fold(Reach?)
 
-pub fn command(step: Step) -> Text {
+data Range { low: Int, high: Int }
+
+fn range(a: Place, b: Place, side: Side) -> Range {
+  Range { low: min(a % side, b % side), high: max(a % side, b % side) }
+}
+
+fn Range.has(self, at: Int) -> Bool { @low <= at <= @high }
+fn Range.text(self) -> Text { "{@low}-{@high}" }
+
+pub data Cube { x: Int, y: Int, z: Int, label: Int }
+
+// A merge relabels its cubes at once. An alias is just a number that can't be given out yet.
+pub data Model { grid: Grid, cubes: List<Cube>, labels: List<Int>, aliases: Map<Int, Int> }
+
+pub fn Model.new(grid: Grid) -> Model {
+  cubes = List.filled_by(grid.x * grid.y * grid.z, i => Cube {
+    x: i % grid.x,
+    y: i / grid.x % grid.y,
+    z: i / grid.x / grid.y,
+    label: 0,
+  })
+
+  Model { grid, cubes, labels: [0], aliases: Map() }
+}
+
+pub fn Model.command(self, step: Step) -> Text {
   match step {
     :add => "add part"
-    :box(label, x1, x2, y1, y2, z1, z2) => {
-      "paint {label} box {range(x1, x2)} {range(y1, y2)} {range(z1, z2)}"
-    }
-    :ball(label, x, y, z, radius) => "paint {label} ball {x} {y} {z} {radius}"
+    :paint(stroke) => "paint {@stroke_text(stroke)}"
     :merge(source, target) => "merge {source} {target}"
-    :cut(label, x, y, z, a, b, c) => "cut {label} part --through {x},{y},{z} --toward {a},{b},{c}"
+    :cut(label, x, y, z, a, b, c) => {
+      "cut {label} part --through {x % @grid.x},{y % @grid.y},{z % @grid.z} --toward {a},{b},{c}"
+    }
     :fold(limit) => if limit is some(blocks) { "fold --limit {blocks}" } else { "fold" }
   }
 }
 
-fn range(a: Int, b: Int) -> Text { "{min(a, b)}-{max(a, b)}" }
-fn is_between(at: Int, a: Int, b: Int) -> Bool { min(a, b) <= at <= max(a, b) }
-
-pub data Cube { x: Int, y: Int, z: Int, label: Int }
-
-// There are no blocks or aliases here. A merge relabels its cubes at once.
-pub data Model { cubes: List<Cube>, labels: List<Int> }
-
-pub fn Model.new() -> Model {
-  cubes = List.filled_by(size_x * size_y * size_z, i => Cube {
-    x: i % size_x,
-    y: i / size_x % size_y,
-    z: i / size_x / size_y,
-    label: 0,
-  })
-
-  Model { cubes, labels: [0] }
+fn Model.stroke_text(self, stroke: Stroke) -> Text {
+  match stroke {
+    :box(label, x1, x2, y1, y2, z1, z2) => {
+      sides = [range(x1, x2, @grid.x), range(y1, y2, @grid.y), range(z1, z2, @grid.z)]
+      "{label} box {sides[0].text()} {sides[1].text()} {sides[2].text()}"
+    }
+    :ball(label, x, y, z, radius) => {
+      "{label} ball {x % @grid.x} {y % @grid.y} {z % @grid.z} {radius}"
+    }
+  }
 }
 
 fn Model.relabel(edit self, label: Int, is_chosen: fn(Cube) -> Bool) {
@@ -57,43 +75,96 @@ fn Model.relabel(edit self, label: Int, is_chosen: fn(Cube) -> Bool) {
   }
 }
 
-// Returns false if the step has to be refused. `fresh` is the number for a new label.
-pub fn Model.apply(edit self, step: Step, fresh: Int) -> Bool {
-  match step {
-    :add => @labels.push(fresh)
-    :box(label, x1, x2, y1, y2, z1, z2) => {
-      if not @labels.has(label) { return false }
-      @relabel(
-        label,
-        c => is_between(c.x, x1, x2) and is_between(c.y, y1, y2) and is_between(c.z, z1, z2),
-      )
-    }
-    :ball(label, x, y, z, radius) => {
-      if not @labels.has(label) { return false }
-      @relabel(label, c => (c.x - x).pow(2) + (c.y - y).pow(2) + (c.z - z).pow(2) <= radius.pow(2))
-    }
-    :merge(source, target) => {
-      if source == 0 or source == target { return false }
-      if not (@labels.has(source) and @labels.has(target)) { return false }
-      @relabel(target, cube => cube.label == source)
-      @labels.retain(label => label != source)
-    }
-    :cut(label, x, y, z, a, b, c) => {
-      whole = @cubes.filter(cube => cube.label == label)
-      piece = whole.filter(cube => a * cube.x + b * cube.y + c * cube.z > a * x + b * y + c * z)
-      if piece.is_empty() or piece.size == whole.size { return false }
-      @relabel(fresh, cube => piece.has(cube))
-      @labels.push(fresh)
-    }
-    :fold(_) => {}
-  }
-
-  true
+// Gives out the lowest number that's free.
+fn Model.add(edit self) -> Int {
+  var number = 0
+  while @labels.has(number) or @aliases.has(number) { number += 1 }
+  @labels.push(number)
+  number
 }
 
-// Returns each label's number and volume.
-pub fn Model.volumes(self) -> List<(Int, Int)> {
-  @labels.sorted().map(label => (label, @cubes.count(cube => cube.label == label)))
+fn label_of(stroke: Stroke) -> Int {
+  match stroke {
+    :box(label, _, _, _, _, _, _) | :ball(label, _, _, _, _) => label
+  }
+}
+
+fn Grid.is_in(self, stroke: Stroke, cube: Cube) -> Bool {
+  match stroke {
+    :box(_, x1, x2, y1, y2, z1, z2) => {
+      range(x1, x2, @x).has(cube.x)
+        and range(y1, y2, @y).has(cube.y)
+        and range(z1, z2, @z).has(cube.z)
+    }
+    :ball(_, x, y, z, radius) => {
+      (cube.x - x % @x).pow(2) + (cube.y - y % @y).pow(2) + (cube.z - z % @z).pow(2)
+        <= radius.pow(2)
+    }
+  }
+}
+
+fn Model.paint(edit self, strokes: [Stroke]) -> Text? {
+  if not strokes.all(stroke => @labels.has(label_of(stroke))) { return none }
+  grid = @grid
+  for stroke in strokes { @relabel(label_of(stroke), cube => grid.is_in(stroke, cube)) }
+  ""
+}
+
+fn Model.merge(edit self, source: Int, target: Int) -> Text? {
+  if source == 0 or source == target { return none }
+  if not (@labels.has(source) and @labels.has(target)) { return none }
+  @relabel(target, cube => cube.label == source)
+  @labels.retain(label => label != source)
+  for alias in @aliases.keys() {
+    if @aliases[alias] == source { @aliases[alias] = target }
+  }
+
+  @aliases[source] = target
+  ""
+}
+
+// Returns what the step prints, or none if it has to be refused. `palettes` has the numbers in each
+// stored block, since the spec leaves it open which blocks still mention an alias.
+pub fn Model.apply(edit self, step: Step, palettes: [List<Int>]) -> Text? {
+  match step {
+    :add => "{@add()}\n"
+    :paint(stroke) => @paint([stroke])
+    :merge(source, target) => @merge(source, target)
+    :cut(label, x, y, z, a, b, c) => {
+      level = a * (x % @grid.x) + b * (y % @grid.y) + c * (z % @grid.z)
+      whole = @cubes.filter(cube => cube.label == label)
+      piece = whole.filter(cube => a * cube.x + b * cube.y + c * cube.z > level)
+      if piece.is_empty() or piece.size == whole.size { return none }
+      number = @add()
+      @relabel(number, cube => piece.has(cube))
+      "{number}\n"
+    }
+    :fold(limit) => {
+      waiting = palettes.count(palette => palette.any(number => @aliases.has(number)))
+      folded = min(limit else waiting, waiting)
+      "folded {folded} {if folded == 1 { "block" } else { "blocks" }}, {waiting - folded} left\n"
+    }
+  }
+}
+
+// Frees each alias that no palette mentions.
+pub fn Model.release(edit self, palettes: [List<Int>]) {
+  @aliases.retain((alias, _) => palettes.any(palette => palette.has(alias)))
+}
+
+// Returns what `volumes` prints.
+pub fn Model.volumes(self) -> Text {
+  var lines = ""
+  for number in (@labels + @aliases.keys()).sorted() {
+    if @aliases.get(number) is some(target) {
+      lines.add("{number}\t-\tmerged into {target}\n")
+    } else {
+      name = if number == 0 { "rock" } else { "part" }
+      lines.add("{number}\t{@cubes.count(cube => cube.label == number)}\t{name}\n")
+    }
+  }
+
+  lines
 }
 
 // Returns the words of every slice across z, in order.
