@@ -1,5 +1,5 @@
 // These tests run the real main on a simulated machine, with a store in the folder `scan`.
-import ./model { Model, Step }
+import ./model { Cube, Model, Step, View }
 import server/scenarios {
   CommandResult, check_all_or_nothing, check_concurrent, read_file, read_file_bytes, run_command,
   write_file,
@@ -68,8 +68,8 @@ test "paint needs a live label and a shape in the grid" with scenarios {
     _ = fossil("merge 2 1")
     expect_failure("paint 2 box 0 0 0", 1, "label 2 was merged into label 1")
     outside = "that's outside the grid, which has x 0-4, y 0-2 and z 0-1"
-    expect_failure("paint 1 box 0-5 0 0", 1, outside)
-    expect_failure("paint 1 ball 0 0 2 9", 1, outside)
+    for box in ["0-5 0 0", "0 0-3 0", "0 0 0-2"] { expect_failure("paint 1 box {box}", 1, outside) }
+    for at in ["5 0 0", "0 3 0", "0 0 2"] { expect_failure("paint 1 ball {at} 9", 1, outside) }
     expect run_command("scan paint 1 box 3-1 0 0").exit_code == 2
   })
 }
@@ -244,14 +244,22 @@ test "labels from before the first paint aren't taken for an empty store" with s
 fn field(line: Str, position: Int) -> Str { line.split('\t').get(position) else panic("{line}") }
 fn number_in(text: Str) -> Int { text.trim().to_int() else panic("{text} isn't a number") }
 
+// Returns the numbers in a line of `blocks`, each with its count.
+fn tallies_in(line: Str) -> List<(Int, Int)> {
+  field(line, 3).words().map(word => {
+    (number, some(count)) = word.cut(':') else panic("{word} isn't a tally")
+    (number_in(number), number_in(count))
+  })
+}
+
 // Returns the numbers in each stored block's palette.
 fn palettes() -> List<List<Int>> {
-  fossil("blocks").lines().map(line => field(line, 3).words().map(n => number_in(n.cut(':').0)))
+  fossil("blocks").lines().map(line => tallies_in(line).map(((number, _)) => number))
 }
 
 fn take_step(edit expected: Model, step: Step) {
   before = palettes()
-  outcome = run_command("scan {expected.command(step)}")
+  outcome = run_command("scan {expected.command(step)}", input: expected.input(step))
   some(printed) = expected.apply(step, before) else {
     expect outcome.exit_code == if step is :cut(_, _, _, _, 0, 0, 0) { 2 } else { 1 }
     expect outcome.stdout == "" and palettes() == before
@@ -278,7 +286,47 @@ fn expect_same_as(expected: Model) {
   expect fossil("check").starts_with("ok")
 }
 
-type Steps = List<Step> where it.size <= 24
+// Checks the place, the entry width and the palette in a line of `blocks`.
+fn expect_block(line: Str, cubes: [Cube], aliases: Map<Int, Int>) {
+  (near, far) = (cubes[0], cubes[cubes.size - 1])
+  expect field(line, 1) == "{near.x}-{far.x} {near.y}-{far.y} {near.z}-{far.z}"
+
+  tallies = tallies_in(line)
+  expect Map.of_pairs(tallies).size == tallies.size and tallies.all(((_, count)) => count > 0)
+  expect tallies != [(0, cubes.size)]
+
+  var width = 0
+  while 1 << width < tallies.size { width += 1 }
+  expect field(line, 2) == "{width}-bit"
+
+  counted =
+    tallies.flat_map(((number, count)) => List.filled(count, aliases.get(number) else number))
+  expect counted.sorted() == cubes.map(cube => cube.label).sorted()
+}
+
+fn expect_same_blocks(expected: Model, label: model.Number) {
+  listing = fossil("blocks")
+  var lines = listing.lines(), of_label = ""
+  for id, cubes in expected.blocks() {
+    if lines.is_empty() or field(lines[0], 0) != "{id}" {
+      expect cubes.all(cube => cube.label == 0)
+      continue
+    }
+
+    line = lines.remove(0)
+    expect_block(line, cubes, expected.aliases)
+    if cubes.any(cube => cube.label == label) { of_label.add("{line}\n") }
+  }
+
+  expect lines.is_empty()
+  outcome = run_command("scan blocks {label}")
+  expect outcome.stdout == of_label
+  expect outcome.exit_code == if expected.labels.has(label) { 0 } else { 1 }
+}
+
+// After each step, the test looks at one more slice, and at the blocks of one label.
+data Turn { step: Step, view: View, label: model.Number }
+type Turns = List<Turn> where it.size <= 24
 
 // These leave three labels that share blocks, so that the generated steps have something to work
 // on.
@@ -291,27 +339,30 @@ const opening: List<Step> = [
   :paint(:box(3, 0, 4, 2, 3, 1, 1)),
 ]
 
-fn compare_with_model(grid: model.Grid, steps: [Step]) {
+fn compare_with_model(grid: model.Grid, turns: [Turn]) {
   with_machine(() => {
     _ = fossil("create {grid.x} {grid.y} {grid.z} --block {grid.block_side}")
     var expected = Model.new(grid)
     for step in opening { take_step(edit expected, step) }
-    for step in steps {
-      take_step(edit expected, step)
+    for turn in turns {
+      take_step(edit expected, turn.step)
       expect_same_as(expected)
+      expect_same_blocks(expected, turn.label)
+      (command, printed) = expected.slice(turn.view)
+      expect fossil(command) == printed
     }
   })
 }
 
 // Most drawn grids are thin, so this one gives cuts more room.
-test "the store agrees with a plain list of cubes" (side: model.Side, steps: Steps) with scenarios {
+test "the store agrees with a plain list of cubes" (side: model.Side, turns: Turns) with scenarios {
   set_time_limit(120s)
-  compare_with_model(model.Grid { x: 5, y: 4, z: 3, block_side: side }, steps)
+  compare_with_model(model.Grid { x: 5, y: 4, z: 3, block_side: side }, turns)
 }
 
-test "a grid of any shape agrees with it too" (grid: model.Grid, steps: Steps) with scenarios {
+test "a grid of any shape agrees with it too" (grid: model.Grid, turns: Turns) with scenarios {
   set_time_limit(120s)
-  compare_with_model(grid, steps)
+  compare_with_model(grid, turns)
 }
 
 // Between them, these edits widen, narrow, move, add and remove blocks of the merged sample.

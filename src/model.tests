@@ -13,12 +13,18 @@ pub type Stroke =
   | box(Number, Place, Place, Place, Place, Place, Place)
   | ball(Number, Place, Place, Place, Reach)
 
+pub type Strokes = List<Stroke> where it.size <= 4
+
 pub type Step =
   | add
   | paint(Stroke)
+  | strokes(Strokes)
   | merge(Number, Number)
   | cut(Number, Place, Place, Place, Slope, Slope, Slope)
   | fold(Reach?)
+
+pub type Axis = x | y | z
+pub data View { axis: Axis, at: Place, columns: (Place, Place)?, rows: (Place, Place)? }
 
 data Range { low: Int, high: Int }
 
@@ -49,12 +55,18 @@ pub fn Model.command(self, step: Step) -> Text {
   match step {
     :add => "add part"
     :paint(stroke) => "paint {@stroke_text(stroke)}"
+    :strokes(_) => "strokes"
     :merge(source, target) => "merge {source} {target}"
     :cut(label, x, y, z, a, b, c) => {
       "cut {label} part --through {x % @grid.x},{y % @grid.y},{z % @grid.z} --toward {a},{b},{c}"
     }
     :fold(limit) => if limit is some(blocks) { "fold --limit {blocks}" } else { "fold" }
   }
+}
+
+pub fn Model.input(self, step: Step) -> Text {
+  :strokes(strokes) = step else return ""
+  strokes.map(stroke => @stroke_text(stroke)).join("\n")
 }
 
 fn Model.stroke_text(self, stroke: Stroke) -> Text {
@@ -129,6 +141,7 @@ pub fn Model.apply(edit self, step: Step, palettes: [List<Int>]) -> Text? {
   match step {
     :add => "{@add()}\n"
     :paint(stroke) => @paint([stroke])
+    :strokes(strokes) => @paint(strokes)
     :merge(source, target) => @merge(source, target)
     :cut(label, x, y, z, a, b, c) => {
       level = a * (x % @grid.x) + b * (y % @grid.y) + c * (z % @grid.z)
@@ -168,6 +181,51 @@ pub fn Model.volumes(self) -> Text {
 }
 
 // Returns the words of every slice across z, in order.
-pub fn Model.words(self) -> List<Text> {
-  @cubes.map(cube => if cube.label == 0 { "." } else { "{cube.label}" })
+pub fn Model.words(self) -> List<Text> { @cubes.map(symbol) }
+
+fn symbol(cube: Cube) -> Text {
+  if cube.label == 0 { "." } else { "{cube.label}" }
+}
+
+// Puts the axis of a slice first, and then those of its columns and its rows.
+fn turned(axis: Axis, x: Int, y: Int, z: Int) -> (Int, Int, Int) {
+  match axis {
+    :x => (x, y, z)
+    :y => (y, x, z)
+    :z => (z, x, y)
+  }
+}
+
+// Returns a command that prints a slice, and what it prints.
+pub fn Model.slice(self, view: View) -> (Text, Text) {
+  (depth, width, height) = turned(view.axis, @grid.x, @grid.y, @grid.z)
+  at = view.at % depth
+  (left, right) = view.columns else (0, width - 1)
+  (top, bottom) = view.rows else (0, height - 1)
+  (columns, rows) = (range(left, right, width), range(top, bottom, height))
+
+  var command = "slice {view.axis} {at}"
+  if view.columns is not none { command.add(" --columns {columns.text()}") }
+  if view.rows is not none { command.add(" --rows {rows.text()}") }
+
+  digits = @labels.map(label => "{label}".size).max() else panic("rock is a label")
+  var printed = ""
+  for row in rows.low..=rows.high {
+    var cells = List<Text>()
+    for column in columns.low..=columns.high {
+      cube = @cubes.first_where(c => turned(view.axis, c.x, c.y, c.z) == (at, column, row))
+        else panic("the view is in the grid")
+      cells.push(symbol(cube).pad_start(digits))
+    }
+
+    printed.add("{cells.join(" ")}\n")
+  }
+
+  (command, printed)
+}
+
+// Returns the cubes of each block, in the order that blocks are numbered.
+pub fn Model.blocks(self) -> List<List<Cube>> {
+  side = @grid.block_side
+  @cubes.group_by(cube => (cube.z / side, cube.y / side, cube.x / side)).values()
 }
