@@ -1,8 +1,9 @@
 // These tests run the real main on a simulated machine, with a store in the folder `scan`.
+import file_details
 import ./model { Cube, Model, Step, View }
 import server/scenarios {
-  CommandResult, check_all_or_nothing, check_concurrent, read_file, read_file_bytes, run_command,
-  write_file,
+  CommandResult, check_all_or_nothing, check_concurrent, main_host, read_file, read_file_bytes,
+  run_command, write_file,
 }
 
 // Runs a command that has to succeed, and returns what it printed.
@@ -366,13 +367,15 @@ test "a grid of any shape agrees with it too" (grid: model.Grid, turns: Turns) w
 }
 
 // Between them, these edits widen, narrow, move, add and remove blocks of the merged sample.
-table Edit | arguments: Str {
-  add      | "scan add claw"
-  paint    | "scan paint 3 ball 1 1 0 1"
-  erase    | "scan paint 0 box 0-2 0-2 0-1"
-  merge    | "scan merge 1 3"
-  cut      | "scan cut 1 snout --through 2,1,0 --toward 2,1,0"
-  fold     | "scan fold"
+table Edit | arguments: Str                                    | input: Str {
+  add      | "scan add claw"                                   | ""
+  paint    | "scan paint 3 ball 1 1 0 1"                       | ""
+  erase    | "scan paint 0 box 0-2 0-2 0-1"                    | ""
+  strokes  | "scan strokes"                                    | "3 ball 1 1 0 1\n0 box 4 0-2 0\n1 box 0-2 1-2 1\n"
+  merge    | "scan merge 1 3"                                  | ""
+  cut      | "scan cut 1 snout --through 2,1,0 --toward 2,1,0" | ""
+  cut_rock | "scan cut 0 slab --through 2,1,0 --toward -1,2,1" | ""
+  fold     | "scan fold"                                       | ""
 }
 
 const whole_state: List<Text> = [
@@ -383,15 +386,60 @@ test "whatever fails, an edit is made whole or not at all" with scenarios {
   set_time_limit(120s)
   with_store(() => {
     paint_merged_sample()
-    check_all_or_nothing(each(Edit.all).arguments, reads: whole_state)
+    change = each(Edit.all)
+    check_all_or_nothing(change.arguments, input: change.input, reads: whole_state)
+  })
+}
+
+test "so is the first edit, which makes the index and the file of blocks" with scenarios {
+  set_time_limit(120s)
+  change = each(Edit.strokes, Edit.cut_rock)
+  with_store(() => check_all_or_nothing(change.arguments, input: change.input, reads: whole_state))
+}
+
+fn set_index_mode(mode: Int) {
+  main_host().run_function(() => file_details.chmod("scan/index", mode) catch e { panic("{e}") })
+}
+
+// Merges, and then paints while the index can't be saved.
+fn leave_paint_in_journal() {
+  paint_merged_sample()
+  set_index_mode(0o444)
+  outcome = run_command("scan paint 3 box 0-1 0-2 0")
+  set_index_mode(0o644)
+  expect outcome.exit_code == 0 and outcome.stderr.contains("the edit is saved, but stays")
+  expect read_file_bytes("scan/journal") is not none
+}
+
+test "an edit that reached the journal has succeeded, and the next one applies it" with scenarios {
+  with_store(() => {
+    leave_paint_in_journal()
+    painted = "3 3 1 1 1\n3 3 1 3 1\n3 3 . 1 1\n"
+    expect fossil("slice z 0") == painted and fossil("check").starts_with("ok")
+    expect fossil("volumes") == "0\t16\trock\n1\t7\tskull\n2\t-\tmerged into 1\n3\t7\tfeather\n"
+
+    _ = fossil(each("add claw", "merge 3 1", "fold", "paint 3 box 4 2 1"))
+    expect read_file_bytes("scan/journal") is none and fossil("check").starts_with("ok")
+    expect fossil("slice z 0").replace("3", "1") == painted.replace("3", "1")
+  })
+}
+
+test "whatever fails, an edit doesn't lose the one that's left in the journal" with scenarios {
+  set_time_limit(120s)
+  with_store(() => {
+    leave_paint_in_journal()
+    check_all_or_nothing(each(Edit.merge, Edit.cut_rock).arguments, reads: whole_state)
   })
 }
 
 test "two commands at once act as if one ran after the other" with scenarios {
   set_time_limit(120s)
-  commands = Edit.all.map(change => change.arguments) + ["scan slice z 0", "scan volumes"]
+  commands = Edit.all.map(change => (change.arguments, change.input))
+    + [("scan slice z 0", ""), ("scan volumes", ""), ("scan check", "")]
   with_store(() => {
     paint_merged_sample()
-    check_concurrent(each(commands), each(Edit.cut, Edit.merge).arguments, reads: whole_state)
+    (first, first_input) = each(commands)
+    second = each(Edit.cut, Edit.merge).arguments
+    check_concurrent(first, second, reads: whole_state, first_input: first_input)
   })
 }
