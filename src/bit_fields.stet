@@ -1,5 +1,7 @@
 // Packs numbers of one width into bytes, lowest bit first, with no gaps between them.
 
+part proofs/bit_fields
+
 pub type Width = Int where 0 <= it <= 16
 
 // Returns the fewest bits that can tell `choices` things apart.
@@ -18,22 +20,37 @@ pub fn packed_size(count: Size, width: Width) -> Int { count * width / 8 + spare
 
 pub fn pack(numbers: [u16], width: Width) -> List<u8> {
   proved require every number in numbers { Int(number) < 1 << width }
-  tested claim every i, number in numbers { get(result, width, i) == number }
+  claim result.size == packed_size(numbers.size, width)
+  claim every i, number in numbers { get(result, width, i) == number }
 
   var packed = List.filled(packed_size(numbers.size, width), u8(0))
   var pending = u64(0), pending_bits = 0, at = 0
-  for number in numbers {
+  for i, number in numbers {
+    invariant 0 <= at and 0 <= pending_bits < 32 and 8 * at + pending_bits == i * width
+    invariant is_stored(packed, 8 * at, numbers, width)
+    invariant is_pending(pending, pending_bits, 8 * at, numbers, width)
+
+    proof number_joins(pending, pending_bits, 8 * at, numbers, width, i)
     pending |= u64(number) << pending_bits
     pending_bits += width
     if pending_bits >= 32 {
+      spec before = packed
       packed.store_le32(at, u32.wrap(pending))
+      proof word_is_stored(before, packed, at, pending, pending_bits, numbers, width)
+      proof word_leaves(pending, pending_bits, 8 * at, numbers, width)
       at += 4
       pending >>= 32
       pending_bits -= 32
     }
   }
 
+  spec before = packed
   packed.store_le32(at, u32(pending))
+  proof word_is_stored(before, packed, at, pending, pending_bits, numbers, width)
+  prove every i, number in numbers { get(packed, width, i) == number } by {
+    reads_back(packed, numbers, width, i)
+  }
+
   packed
 }
 
