@@ -80,8 +80,23 @@ pub fn Labels.add(edit self, names: [Name]) -> List<Label> {
     if (old self).is_taken(other) { @slots.get(other) == (old @slots).get(other) }
   }
 
+  // No free number is passed over, and no other number is taken.
+  claim every label in result {
+    every lower in 0..label { @is_taken(lower) }
+  }
+
+  claim every other: Label {
+    result.has(other) or @is_taken(other) == (old self).is_taken(other)
+  }
+
   var added = List<Label>(), number = 0
   for name in names {
+    invariant 0 <= number <= @slots.size and every lower in 0..number { @is_taken(lower) }
+    invariant every label in added { label <= number and @slots.get(label) is some(:live(_, 0)) }
+    invariant every j in 0..added.size {
+      every i in 0..j { added[i] < added[j] }
+    }
+
     while number < @slots.size and @slots[number] is not :free { number += 1 }
     if number == @slots.size { @slots.push(:free) }
     @slots[number] = :live(name, 0)
