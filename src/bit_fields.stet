@@ -18,10 +18,21 @@ pub const spare_bytes = 4
 
 pub fn packed_size(count: Size, width: Width) -> Int { count * width / 8 + spare_bytes }
 
+// What `get` reads. Past the end of the bytes, where `get` panics, this is 0.
+pub spec fn number_at(packed: [u8], width: Width, position: Int) -> u16 {
+  opaque
+
+  claim width > 0 or result == 0
+
+  bit = position * width
+  if bit < 0 or bit / 8 + 4 > packed.size { return 0 }
+  u16.wrap((packed.load_le32(bit / 8) >> (bit % 8)) & ((u32(1) << width) - 1))
+}
+
 pub fn pack(numbers: [u16], width: Width) -> List<u8> {
   proved require every number in numbers { Int(number) < 1 << width }
   claim result.size == packed_size(numbers.size, width)
-  claim every i, number in numbers { get(result, width, i) == number }
+  claim every i, number in numbers { number_at(result, width, i) == number }
 
   var packed = List.filled(packed_size(numbers.size, width), u8(0))
   var pending = u64(0), pending_bits = 0, at = 0
@@ -47,7 +58,7 @@ pub fn pack(numbers: [u16], width: Width) -> List<u8> {
   spec before = packed
   packed.store_le32(at, u32(pending))
   proof word_is_stored(before, packed, at, pending, pending_bits, numbers, width)
-  prove every i, number in numbers { get(packed, width, i) == number } by {
+  prove every i, number in numbers { number_at(packed, width, i) == number } by {
     reads_back(packed, numbers, width, i)
   }
 
@@ -55,6 +66,8 @@ pub fn pack(numbers: [u16], width: Width) -> List<u8> {
 }
 
 pub fn get(packed: [u8], width: Width, position: Size) -> u16 {
+  claim result == number_at(packed, width, position)
+
   bit = position * width
   u16.wrap((packed.load_le32(bit / 8) >> (bit % 8)) & ((u32(1) << width) - 1))
 }

@@ -1,5 +1,7 @@
 // A block of cubes, packed with a palette of its own.
 
+part proofs/block
+
 import bytes { Bytes }
 import ./bit_fields
 import ./labels { Label, Labels }
@@ -29,10 +31,33 @@ pub type Block { pub readonly palette: List<Tally>, packed: List<u8> }
 
 pub Block is Bytes { is_saved = true }
 
+// The number that a cube's entry stands for. Code panics on an entry that's past the palette's end.
+pub spec fn Block.number_at(self, position: Int) -> Label {
+  claim any tally in @palette { tally.label == result }
+
+  @palette[min(Int(bit_fields.number_at(@packed, @width(), position)), @palette.size - 1)].label
+}
+
+// The number that's stored for each cube, which may be an alias.
+pub spec fn Block.cubes(self) -> [Label] {
+  opaque
+
+  claim result.size == @palette.sum(tally => Int(tally.count))
+  claim every i, cube in result { cube == @number_at(i) }
+
+  range_list(0, @palette.sum(tally => Int(tally.count))).map(position => @number_at(position))
+}
+
+// Whether the palette's counts are those of the entries. Every block that's made here is exact. It
+// isn't a claim on the type, since each read would then have to count all of the entries.
+pub spec fn Block.is_exact(self) -> Bool { counts_exactly(@palette, @cubes()) }
+
 pub fn Block.uniform(label: Label, cube_count: Int) -> Block {
   require 1 <= cube_count <= max_cubes
 
   claim result.palette is [only] and only.label == label and only.count == cube_count
+  claim result.cubes().size == cube_count and every cube in result.cubes() { cube == label }
+  claim result.is_exact()
 
   Block { palette: [Tally { label, count: u16(cube_count) }], packed: bit_fields.pack([], 0) }
 }
@@ -40,7 +65,9 @@ pub fn Block.uniform(label: Label, cube_count: Int) -> Block {
 pub fn Block.pack(cubes: [Label]) -> Block {
   require 1 <= cubes.size <= max_cubes
 
-  claim counts_exactly(result.palette, cubes)
+  claim result.cubes() == cubes
+  claim result.is_exact()
+  claim every tally in result.palette { cubes.has(tally.label) }
 
   (palette, entries) = make_palette(cubes)
   Block { packed: bit_fields.pack(entries, bit_fields.width_for(palette.size)), palette }
@@ -50,6 +77,8 @@ pub fn Block.pack(cubes: [Label]) -> Block {
 fn make_palette(cubes: [Label]) -> (List<Tally>, List<u16>) {
   require cubes.size <= max_cubes
   claim counts_exactly(result.0, cubes)
+  claim result.0.sum(tally => Int(tally.count)) == cubes.size
+  claim every tally in result.0 { cubes.has(tally.label) }
   claim result.1.size == cubes.size
   claim every i, entry in result.1 { entry < result.0.size and result.0[entry].label == cubes[i] }
 
@@ -65,6 +94,8 @@ fn make_palette(cubes: [Label]) -> (List<Tally>, List<u16>) {
 
     // The palette counts just the runs that are done.
     invariant counts_exactly(palette, cubes[..start])
+    invariant palette.sum(tally => Int(tally.count)) == start
+    invariant every tally in palette { cubes.has(tally.label) }
 
     label = cubes[start]
     var end = start + 1
@@ -94,13 +125,15 @@ pub fn Block.cube_count(self) -> Int { @palette.sum(tally => Int(tally.count)) }
 
 // Returns the number that's stored for a cube, which may be an alias.
 pub fn Block.stored_at(self, position: Size) -> Label {
+  claim result == @number_at(position)
+
   @palette[bit_fields.get(@packed, @width(), position)].label
 }
 
 // Returns each cube's label, with every alias resolved.
 pub fn Block.unpack(self, labels: Labels) -> List<Label> {
-  claim result.size == @cube_count()
-  claim every i, label in result { label == labels.resolve(@stored_at(i)) }
+  claim result.size == @cubes().size
+  claim every i, label in result { label == labels.resolve(@cubes()[i]) }
 
   resolved = @palette.map(tally => labels.resolve(tally.label))
   if resolved is [only] { return List.filled(@cube_count(), only) }
@@ -111,6 +144,27 @@ pub fn Block.unpack(self, labels: Labels) -> List<Label> {
 
 // Returns the block with each alias replaced by its target.
 pub fn Block.folded(self, labels: Labels) -> Block {
+  // Every cube has the label that it had, and the palette has no alias left.
+  claim result.cubes().size == @cubes().size
+  claim every i, cube in result.cubes() { cube == labels.resolve(@cubes()[i]) }
+  claim every tally in result.palette { not labels.is_alias(tally.label) }
+  claim result.is_exact()
+
+  // Every label has the volume that it had.
+  claim if @is_exact() {
+    every label: Label {
+      share(result.palette, labels, label) == share(@palette, labels, label)
+    }
+  } by {
+    prove every label: Label {
+      share(result.palette, labels, label) == share(@palette, labels, label)
+    } by {
+      share_is_count(self, labels, label)
+      share_is_count(result, labels, label)
+      same_labels_count_alike(result.cubes(), @cubes(), labels, label)
+    }
+  }
+
   if @palette is [only] { return Block.uniform(labels.resolve(only.label), only.count) }
   Block.pack(@unpack(labels))
 }

@@ -61,6 +61,11 @@ pub fn Labels.resolve(self, stored: Label) -> Label {
   if @slots.get(stored) is some(:alias(target)) { target } else { stored }
 }
 
+// How many of these cubes have a label, under its own number or an alias's.
+pub spec fn Labels.count_in(self, cubes: [Label], label: Label) -> Int {
+  cubes.count(stored => @resolve(stored) == label)
+}
+
 // Users may only name live labels, because an alias's number can be given out again after any edit.
 pub fn Labels.check_live(self, label: Label) {
   claim succeeds == @is_live(label)

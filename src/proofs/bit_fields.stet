@@ -108,10 +108,10 @@ proof fn bit_of_field(word: u32, shift: Int, width: Width, k: Int) {
 }
 
 proof fn reads_back(packed: [u8], numbers: [u16], width: Width, i: Size) {
-  require i < numbers.size, Int(numbers[i]) < 1 << width, packed.size <= 1 << 48
+  require i < numbers.size, Int(numbers[i]) < 1 << width
   require packed.size == numbers.size * width / 8 + spare_bytes
   require is_stored(packed, numbers.size * width, numbers, width)
-  claim get(packed, width, i) == numbers[i]
+  claim number_at(packed, width, i) == numbers[i]
 
   start = i * width
   prove start + width <= numbers.size * width
