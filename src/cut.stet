@@ -32,6 +32,17 @@ pub fn cut(edit transaction: Transaction, chosen: Label, name: Name, plane: Plan
 }
 
 fn cut_block(block: Block, labels: Labels, region: Region, plan: Cut) -> Block {
+  claim result.is_exact()
+  claim if block.cubes().size == region.cube_count() { is_cut(result, block, labels, region, plan) }
+
+  // No other label gains or loses a cube, even one that's stored under an alias.
+  claim if block.cubes().size == region.cube_count() {
+    every i, cube in result.cubes() {
+      was = labels.resolve(block.cubes()[i])
+      cube == was or (was == plan.chosen and cube == plan.piece)
+    }
+  }
+
   is_all_chosen = block.palette.all(tally => labels.resolve(tally.label) == plan.chosen)
   if is_all_chosen and plan.plane.faces_all(region) {
     return Block.uniform(plan.piece, region.cube_count())
@@ -40,6 +51,19 @@ fn cut_block(block: Block, labels: Labels, region: Region, plan: Cut) -> Block {
   var cubes = block.unpack(labels)
   cut_cubes(edit cubes, region, plan)
   Block.pack(cubes)
+}
+
+// Just the chosen label's cubes that the plane faces have become the new piece.
+spec fn is_cut(after: Block, before: Block, labels: Labels, region: Region, plan: Cut) -> Bool {
+  before.cubes().size == region.cube_count()
+    and after.cubes().size == region.cube_count()
+    and every point: Point {
+      if region.has(point) {
+        was = labels.resolve(before.cubes()[region.position_of(point)])
+        after.cubes()[region.position_of(point)]
+          == if was == plan.chosen and plan.plane.faces(point) { plan.piece } else { was }
+      }
+    }
 }
 
 fn cut_cubes(edit cubes: [Label], region: Region, plan: Cut) {

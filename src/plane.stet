@@ -23,10 +23,21 @@ pub data Plane { through: Point, toward: Direction }
 
 // Whether a cube is on the side that the plane faces. One that's on the plane isn't.
 pub fn Plane.faces(self, point: Point) -> Bool {
+  // It's nearer to a spot in front of the plane than to that spot's mirror image.
+  claim result == (@squared_distance(point, 1) < @squared_distance(point, -1))
+
   Int(@toward.x) * (point.x - @through.x)
       + Int(@toward.y) * (point.y - @through.y)
       + Int(@toward.z) * (point.z - @through.z)
     > 0
+}
+
+// From a cube to the spot that's this many steps in front of the plane's own point.
+spec fn Plane.squared_distance(self, point: Point, steps: Int) -> Int {
+  x = point.x - (@through.x + steps * @toward.x)
+  y = point.y - (@through.y + steps * @toward.y)
+  z = point.z - (@through.z + steps * @toward.z)
+  x * x + y * y + z * z
 }
 
 pub fn Plane.faces_any(self, region: Region) -> Bool {
