@@ -1,7 +1,7 @@
 // All that a store knows without reading a block. It keeps the labels and the index in step.
 
 import ./block { Block, Tally, share }
-import ./geometry { BlockId, Grid }
+import ./geometry { BlockId, Grid, Point }
 import ./index { Index, Location, lists }
 import ./labels { Label, Labels, Name, rock, same_numbers }
 
@@ -47,6 +47,15 @@ pub fn Catalog.blocks_of(self, label: Label) -> List<BlockId> {
   claim if label != rock {
     every stored: Label, id: BlockId {
       if @index.touches(stored, id) and @labels.resolve(stored) == label { result.has(id) }
+    }
+  }
+
+  // Rock may be anywhere, since a block that's all rock isn't in the index.
+  claim if label == rock {
+    every point: Point {
+      if @grid.region().has(point) {
+        any id in result { id == @grid.block_of(point) }
+      }
     }
   }
 

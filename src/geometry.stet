@@ -1,5 +1,7 @@
 // Points, boxes, and the way that a grid is divided into blocks.
 
+part proofs/geometry
+
 import bytes { Bytes }
 
 // With this limit, the number of cubes in a grid fits in an Int.
@@ -111,11 +113,6 @@ pub proof fn positions_differ(region: Region, a: Point, b: Point) {
   }
 }
 
-proof fn digits_are_unique(base: Int, high_a: Int, low_a: Int, high_b: Int, low_b: Int) {
-  require 0 <= low_a < base, 0 <= low_b < base
-  claim if high_a * base + low_a == high_b * base + low_b { high_a == high_b and low_a == low_b }
-}
-
 // The size of a scan in cubes. A block at one of its far edges is cut short to fit.
 pub data Grid { x: Side, y: Side, z: Side, block_side: BlockSide }
 
@@ -142,8 +139,25 @@ fn Grid.blocks_along(self, side: Side) -> Side { (side - 1) / @block_side + 1 }
 
 pub fn Grid.block_count(self) -> Int { @blocks_along(@x) * @blocks_along(@y) * @blocks_along(@z) }
 
+// The number of the block that a cube of the grid is in.
+pub spec fn Grid.block_of(self, point: Point) -> Int {
+  @block_at(point.x / @block_side, point.y / @block_side, point.z / @block_side)
+}
+
+spec fn Grid.block_at(self, x: Int, y: Int, z: Int) -> Int {
+  (z * @blocks_along(@y) + y) * @blocks_along(@x) + x
+}
+
 pub fn Grid.block_region(self, id: BlockId) -> Region {
   require id < @block_count()
+
+  // So each cube of the grid is in just one block, and no block reaches outside the grid.
+  claim every point: Point {
+    result.has(point) == (@region().has(point) and @block_of(point) == id)
+  } by {
+    steps_of_point(self, point)
+    steps_of_block(self, id, point.x / @block_side, point.y / @block_side, point.z / @block_side)
+  }
 
   row = id / @blocks_along(@x)
   Region {
@@ -154,21 +168,66 @@ pub fn Grid.block_region(self, id: BlockId) -> Region {
 }
 
 fn Grid.block_span(self, step: Int, side: Side) -> Span {
+  claim every at: Coordinate { result.has(at) == (at < side and at / @block_side == step) }
+
   first = step * @block_side
   Span { first, last: min(first + @block_side, side) - 1 }
 }
 
 // Returns the blocks that have a cube in the region, in order.
 pub fn Grid.blocks_in(self, region: Region) -> List<BlockId> {
+  claim every point: Point {
+    if region.has(point) and @region().has(point) {
+      any id in result { id == @block_of(point) }
+    }
+  }
+
   inside = region.overlap(@region()) else return []
+  steps = Region { x: @steps_over(inside.x), y: @steps_over(inside.y), z: @steps_over(inside.z) }
   var ids = List<BlockId>()
-  for z in inside.z.first / @block_side..=inside.z.last / @block_side {
-    for y in inside.y.first / @block_side..=inside.y.last / @block_side {
-      for x in inside.x.first / @block_side..=inside.x.last / @block_side {
+  for z in steps.z.first..steps.z.last + 1 {
+    invariant every step: Point {
+      if steps.has(step) and step.z < z { @is_listed(step, ids) }
+    }
+
+    for y in steps.y.first..steps.y.last + 1 {
+      invariant every step: Point {
+        if steps.has(step) and (step.z < z or (step.z == z and step.y < y)) {
+          @is_listed(step, ids)
+        }
+      }
+
+      for x in steps.x.first..steps.x.last + 1 {
+        invariant every step: Point {
+          if steps.has(step)
+              and (step.z < z or (step.z == z and (step.y < y or (step.y == y and step.x < x)))) {
+            @is_listed(step, ids)
+          }
+        }
+
         ids.push((z * @blocks_along(@y) + y) * @blocks_along(@x) + x)
       }
     }
   }
 
+  prove every point: Point {
+    if inside.has(point) {
+      any id in ids { id == @block_of(point) }
+    }
+  } by {
+    step = Point { x: point.x / @block_side, y: point.y / @block_side, z: point.z / @block_side }
+    prove steps.has(step)
+    prove @is_listed(step, ids)
+  }
+
   ids
+}
+
+// Returns the blocks that a span reaches, counted along its axis.
+fn Grid.steps_over(self, span: Span) -> Span {
+  claim every at: Coordinate {
+    if span.has(at) { result.has(at / @block_side) }
+  }
+
+  Span { first: span.first / @block_side, last: span.last / @block_side }
 }
