@@ -59,6 +59,8 @@ pub Span is FromText {
 pub fn Span.length(self) -> Side { @last - @first + 1 }
 pub fn Span.has(self, at: Int) -> Bool { @first <= at <= @last }
 
+pub spec fn Span.has_end(self, at: Int) -> Bool { at == @first or at == @last }
+
 pub fn Span.overlap(self, other: Span) -> Span? {
   first = max(@first, other.first)
   last = min(@last, other.last)
@@ -81,6 +83,10 @@ pub fn Region.overlap(self, other: Region) -> Region? {
 pub fn Region.far_corner(self) -> Point { Point { x: @x.last, y: @y.last, z: @z.last } }
 
 pub fn Region.corners(self) -> List<Point> {
+  claim every point: Point {
+    if @x.has_end(point.x) and @y.has_end(point.y) and @z.has_end(point.z) { result.has(point) }
+  }
+
   var corners = List<Point>()
   for z in [@z.first, @z.last] {
     for y in [@y.first, @y.last] {

@@ -1,7 +1,7 @@
 // Gives a label to every cube in a shape.
 
 import ./block { Block }
-import ./geometry { BlockId, OutsideGrid, Point, Region }
+import ./geometry { BlockId, OutsideGrid, Point, Region, max_side, positions_differ }
 import ./labels { Label, Labels }
 import ./shapes { Shape }
 import ./store { Transaction }
@@ -24,23 +24,95 @@ pub fn paint(edit transaction: Transaction, strokes: [Stroke]) {
   }
 }
 
+// A cube gets the label of the last stroke that has it. If none does, it keeps the one that it had.
+spec fn painted(strokes: [Stroke], point: Point, was: Label) -> Label {
+  top = strokes.last() else return was
+  if top.shape.has(point) { top.label } else { painted(strokes[..strokes.size - 1], point, was) }
+}
+
+spec fn is_painted(
+  cubes: [Label],
+  before: Block,
+  labels: Labels,
+  region: Region,
+  strokes: [Stroke],
+) -> Bool {
+  before.cubes().size == region.cube_count()
+    and cubes.size == region.cube_count()
+    and every point: Point {
+      if region.has(point) {
+        at = region.position_of(point)
+        cubes[at] == painted(strokes, point, labels.resolve(before.cubes()[at]))
+      }
+    }
+}
+
 fn paint_block(block: Block, labels: Labels, region: Region, strokes: [Stroke]) -> Block {
+  claim result.is_exact()
+  claim if block.cubes().size == region.cube_count() {
+    is_painted(result.cubes(), block, labels, region, strokes)
+  }
+
   if strokes.last() is some(top) and top.shape.covers(region) {
     return Block.uniform(top.label, region.cube_count())
   }
 
   var cubes = block.unpack(labels)
-  for stroke in strokes { paint_cubes(edit cubes, region, stroke) }
+  for at, stroke in strokes {
+    invariant if block.cubes().size == region.cube_count() {
+      is_painted(cubes, block, labels, region, strokes[..at])
+    }
+
+    paint_cubes(edit cubes, region, stroke)
+  }
+
   Block.pack(cubes)
 }
 
 fn paint_cubes(edit cubes: [Label], region: Region, stroke: Stroke) {
+  require cubes.size == region.cube_count()
+  claim is_painted_up_to(0, max_side, cubes, old cubes, region, stroke)
+
   reached = region.overlap(stroke.shape.bounds()) else return
-  for z in reached.z.first..=reached.z.last {
-    for y in reached.y.first..=reached.y.last {
+  for z in reached.z.first..reached.z.last + 1 {
+    invariant is_painted_up_to(0, z, cubes, old cubes, region, stroke)
+
+    for y in reached.y.first..reached.y.last + 1 {
+      invariant is_painted_up_to(y, z, cubes, old cubes, region, stroke)
+
       row = stroke.shape.row(y, z)?.overlap(region.x) else continue
       start = region.position_of(Point { x: row.first, y, z })
+      prove every point: Point {
+        if region.has(point) {
+          (start <= region.position_of(point) < start + row.length())
+            == (point.y == y and point.z == z and row.has(point.x))
+        }
+      } by {
+        offset = region.position_of(point) - start
+        if 0 <= offset < row.length() {
+          positions_differ(region, point, Point { x: row.first + offset, y, z })
+        }
+      }
+
       cubes[start..start + row.length()].fill(stroke.label)
+    }
+  }
+}
+
+// The stroke's cubes in the rows before this one have its label, and the others are as they were.
+spec fn is_painted_up_to(
+  y: Int,
+  z: Int,
+  cubes: [Label],
+  before: [Label],
+  region: Region,
+  stroke: Stroke,
+) -> Bool {
+  cubes.size == before.size and cubes.size == region.cube_count() and every point: Point {
+    if region.has(point) {
+      at = region.position_of(point)
+      is_done = point.z < z or (point.z == z and point.y < y)
+      cubes[at] == if is_done and stroke.shape.has(point) { stroke.label } else { before[at] }
     }
   }
 }

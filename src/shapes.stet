@@ -1,5 +1,7 @@
 // The shapes that can be painted.
 
+part proofs/shapes
+
 import cli
 import ./geometry { Coordinate, Point, Region, Span, max_side }
 
@@ -32,6 +34,16 @@ pub fn Shape.fits(self, grid: Region) -> Bool {
 }
 
 pub fn Shape.bounds(self) -> Region {
+  claim every point: Point {
+    if @has(point) { result.has(point) }
+  } by {
+    if self is :ball(x, y, z, radius) {
+      square_grows(point.x - x, radius)
+      square_grows(point.y - y, radius)
+      square_grows(point.z - z, radius)
+    }
+  }
+
   match self {
     :box(x, y, z) => Region { x, y, z }
     :ball(x, y, z, radius) => {
@@ -45,10 +57,24 @@ fn around(center: Coordinate, radius: Int) -> Span {
 }
 
 // Both shapes are convex, so it's enough to look at the corners.
-pub fn Shape.covers(self, region: Region) -> Bool { region.corners().all(corner => @has(corner)) }
+pub fn Shape.covers(self, region: Region) -> Bool {
+  claim if result {
+    every point: Point {
+      if region.has(point) { @has(point) }
+    }
+  } by {
+    corners_are_enough(self, region)
+  }
+
+  region.corners().all(corner => @has(corner))
+}
 
 // Returns the x coordinates of the shape's cubes in one row.
 pub fn Shape.row(self, row_y: Coordinate, row_z: Coordinate) -> Span? {
+  claim every x: Coordinate {
+    @has(Point { x, y: row_y, z: row_z }) == (result is some(span) and span.has(x))
+  }
+
   match self {
     :box(x, y, z) => if y.has(row_y) and z.has(row_z) { x } else { none }
     :ball(x, y, z, radius) => {
