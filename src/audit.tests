@@ -30,7 +30,8 @@ test "each kind of mismatch is found" {
 
   good = catalog_with(10)
   var labels = copy good.labels
-  labels.add_cubes(1, 1)
+  labels.add_cubes(1, -1)
+  labels.add_cubes(labels.add(["jaw"])[0], 1)
   miscounted = Catalog.of(good.grid, labels, good.index) else panic("no number was freed")
   expect census_of([1, 0], [0, 1]).compare(miscounted) fails :volume(1)
 }

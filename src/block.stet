@@ -11,6 +11,8 @@ pub const max_cubes = 32_768
 // A line of a palette: a label, and how many of the block's cubes have it.
 pub data Tally { label: Label, count: u16 }
 
+pub spec fn cubes_in(palette: [Tally]) -> Int { palette.sum(tally => Int(tally.count)) }
+
 // How many cubes a palette counts for a label, under its own number and its aliases'.
 pub spec fn share(palette: [Tally], labels: Labels, label: Label) -> Int {
   palette.sum(tally => if labels.resolve(tally.label) == label { Int(tally.count) } else { 0 })
@@ -42,10 +44,10 @@ pub spec fn Block.number_at(self, position: Int) -> Label {
 pub spec fn Block.cubes(self) -> [Label] {
   opaque
 
-  claim result.size == @palette.sum(tally => Int(tally.count))
+  claim result.size == cubes_in(@palette)
   claim every i, cube in result { cube == @number_at(i) }
 
-  range_list(0, @palette.sum(tally => Int(tally.count))).map(position => @number_at(position))
+  range_list(0, cubes_in(@palette)).map(position => @number_at(position))
 }
 
 // Whether the palette's counts are those of the entries. Every block that's made here is exact. It
@@ -77,7 +79,7 @@ pub fn Block.pack(cubes: [Label]) -> Block {
 fn make_palette(cubes: [Label]) -> (List<Tally>, List<u16>) {
   require cubes.size <= max_cubes
   claim counts_exactly(result.0, cubes)
-  claim result.0.sum(tally => Int(tally.count)) == cubes.size
+  claim cubes_in(result.0) == cubes.size
   claim every tally in result.0 { cubes.has(tally.label) }
   claim result.1.size == cubes.size
   claim every i, entry in result.1 { entry < result.0.size and result.0[entry].label == cubes[i] }
@@ -94,7 +96,7 @@ fn make_palette(cubes: [Label]) -> (List<Tally>, List<u16>) {
 
     // The palette counts just the runs that are done.
     invariant counts_exactly(palette, cubes[..start])
-    invariant palette.sum(tally => Int(tally.count)) == start
+    invariant cubes_in(palette) == start
     invariant every tally in palette { cubes.has(tally.label) }
 
     label = cubes[start]

@@ -1,6 +1,6 @@
 // All that a store knows without reading a block. It keeps the labels and the index in step.
 
-import ./block { Block, Tally, share }
+import ./block { Block, Tally, cubes_in, share }
 import ./geometry { BlockId, Grid, Point }
 import ./index { Index, Location, lists }
 import ./labels { Label, Labels, Name, rock, same_numbers }
@@ -9,13 +9,20 @@ pub type Catalog { pub readonly grid: Grid, pub readonly labels: Labels, pub rea
   // A number that a palette mentions isn't free, so it can't be given to a new label.
   claim every label, _ in @index.touched { @labels.is_taken(label) }
 
+  // No edit makes or loses a cube.
+  claim @labels.total() == @grid.x * @grid.y * @grid.z
+
 // Returns the catalog of a store that has no blocks yet.
 pub fn Catalog.new(grid: Grid, take labels: Labels) -> Catalog {
+  proved require labels.total() == grid.x * grid.y * grid.z
+
   Catalog { grid, labels, index: Index.new() }
 }
 
 // Returns none if the index has a number that the labels don't.
 pub fn Catalog.of(grid: Grid, take labels: Labels, take index: Index) -> Catalog? {
+  proved require labels.total() == grid.x * grid.y * grid.z
+
   if index.touched.all((label, _) => labels.is_taken(label)) {
     Catalog { grid, labels, index }
   } else {
@@ -66,6 +73,7 @@ pub fn Catalog.blocks_of(self, label: Label) -> List<BlockId> {
 // Accounts for a block that has changed. It has no location if it's now all rock.
 pub fn Catalog.replace(edit self, id: BlockId, before: Block, after: Block, location: Location?) {
   require after.palette.all(tally => @labels.is_taken(tally.label))
+  require after.cube_count() == before.cube_count()
 
   claim every label: Label {
     @labels.volume(label)
@@ -92,6 +100,7 @@ pub fn Catalog.replace(edit self, id: BlockId, before: Block, after: Block, loca
 
 fn recount(edit labels: Labels, before: [Tally], after: [Tally]) {
   claim same_numbers(labels, old labels)
+  claim labels.total() == (old labels).total() - cubes_in(before) + cubes_in(after)
   claim every label: Label {
     labels.volume(label)
       == (old labels).volume(label)
@@ -100,6 +109,7 @@ fn recount(edit labels: Labels, before: [Tally], after: [Tally]) {
   }
 
   for at, tally in before {
+    invariant labels.total() == (old labels).total() - cubes_in(before[..at])
     invariant same_numbers(labels, old labels)
     invariant every label: Label {
       labels.volume(label) == (old labels).volume(label) - share(before[..at], old labels, label)
@@ -108,7 +118,8 @@ fn recount(edit labels: Labels, before: [Tally], after: [Tally]) {
     labels.add_cubes(tally.label, -Int(tally.count))
   }
 
-  for tally in after {
+  for at, tally in after {
+    invariant labels.total() == (old labels).total() - cubes_in(before) + cubes_in(after[..at])
     invariant same_numbers(labels, old labels)
 
     labels.add_cubes(tally.label, tally.count)

@@ -17,9 +17,28 @@ import ./labels { Labels }
 
 // This is all that adding, merging and listing labels have to read. A store has no index until its
 // blocks are first edited.
-pub data Head { grid: Grid, labels: Labels, index_checksum: u32? = none }
+pub type Head {
+  pub readonly grid: Grid,
+  pub readonly labels: Labels,
+  pub readonly index_checksum: u32? = none,
+}
+  // The volumes add up to the grid's cubes. A file in which they don't is damaged.
+  claim @labels.total() == @grid.x * @grid.y * @grid.z
 
 pub Head is Bytes { is_saved = true }
+
+// Returns the head of a store that's all rock.
+pub fn Head.new(grid: Grid) -> Head {
+  Head { grid, labels: Labels.new(grid.region().cube_count()) }
+}
+
+pub fn Head.of(catalog: Catalog, encoded_index: [u8]) -> Head {
+  Head { grid: catalog.grid, labels: catalog.labels, index_checksum: checksum(encoded_index) }
+}
+
+pub fn Head.change_labels<T: Owned, E>(edit self, change: fn(edit Labels) -> T fails E) -> T {
+  change(edit @labels)
+}
 
 pub type Damaged = labels | index | journal | block(BlockId)
 

@@ -31,8 +31,7 @@ pub fn Draft.add(edit self, id: BlockId, encoded_block: [u8]) {
 
 pub fn Draft.finish(take self, catalog: Catalog) -> Writer {
   encoded_index = bytes.encode(catalog.index)
-  index_checksum = files.checksum(encoded_index)
-  head = Head { grid: catalog.grid, labels: catalog.labels, index_checksum }
+  head = Head.of(catalog, encoded_index)
 
   var out = take @out
   summary_start = u64(out.position())

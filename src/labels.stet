@@ -42,7 +42,16 @@ pub LabelError is Shown {
   }
 }
 
-pub fn Labels.new(cube_count: Volume) -> Labels { Labels { slots: [:live("rock", cube_count)] } }
+pub fn Labels.new(cube_count: Volume) -> Labels {
+  claim result.total() == cube_count
+
+  Labels { slots: [:live("rock", cube_count)] }
+}
+
+// The sum of the volumes.
+pub spec fn Labels.total(self) -> Int {
+  @slots.sum(slot => if slot is :live(_, volume) { volume } else { 0 })
+}
 
 pub fn Labels.is_live(self, label: Int) -> Bool { @slots.get(label) is some(:live(_, _)) }
 pub fn Labels.is_alias(self, label: Int) -> Bool { @slots.get(label) is some(:alias(_)) }
@@ -94,8 +103,11 @@ pub fn Labels.add(edit self, names: [Name]) -> List<Label> {
     result.has(other) or @is_taken(other) == (old self).is_taken(other)
   }
 
+  claim @total() == (old self).total()
+
   var added = List<Label>(), number = 0
   for name in names {
+    invariant @total() == (old self).total()
     invariant 0 <= number <= @slots.size and every lower in 0..number { @is_taken(lower) }
     invariant every label in added { label <= number and @slots.get(label) is some(:live(_, 0)) }
     invariant every j in 0..added.size {
@@ -137,6 +149,8 @@ pub fn Labels.merge(edit self, source: Label, target: Label) {
     other == source or other == target or @volume(other) == (old self).volume(other)
   }
 
+  claim @total() == (old self).total()
+
   // A merge frees no number.
   claim every label: Label { @is_taken(label) == (old self).is_taken(label) }
 
@@ -156,6 +170,7 @@ pub fn Labels.merge(edit self, source: Label, target: Label) {
 // Frees an alias's number. Only the catalog can tell when that's safe.
 pub fn Labels.release(edit self, label: Label) {
   require @is_alias(label)
+  claim @total() == (old self).total()
 
   @slots[label] = :free
 }
@@ -173,6 +188,7 @@ pub fn Labels.add_cubes(edit self, stored: Label, count: Int) {
     @volume(other) == (old self).volume(other) + if other == @resolve(stored) { count } else { 0 }
   }
 
+  claim @total() == (old self).total() + count
   claim same_numbers(self, old self)
 
   label = @resolve(stored)

@@ -31,8 +31,7 @@ pub fn create(folder: Path, grid: Grid) {
     fail FolderError.not_empty
   }
 
-  head = Head { grid, labels: Labels.new(grid.region().cube_count()) }
-  io.save("{folder}/labels", head.encode())
+  io.save("{folder}/labels", Head.new(grid).encode())
 }
 
 fn lock_store(folder: Path, is_shared: Bool) -> io.Lock {
@@ -62,7 +61,7 @@ pub fn read_labels(folder: Path) -> Labels {
 pub fn change_labels<T: Owned, E>(folder: Path, change: fn(edit Labels) -> T fails E) -> T {
   _lock = lock_to_edit(folder)
   var head = load_head(folder)
-  answer = change(edit head.labels)
+  answer = head.change_labels(change)
   io.save("{folder}/labels", head.encode())
   answer
 }
