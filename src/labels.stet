@@ -1,6 +1,7 @@
 // The table of label numbers: which are in use, which are aliases, and each label's volume.
 
 import bytes { Bytes }
+import ./scan { Scan, merge_is_counted, rock_is_counted, same_meanings_count_alike }
 
 pub type Label = u32
 
@@ -44,6 +45,11 @@ pub LabelError is Shown {
 
 pub fn Labels.new(cube_count: Volume) -> Labels {
   claim result.total() == cube_count
+  claim every scan: Scan {
+    if scan.is_all_rock(cube_count) { scan.is_counted_by(result) }
+  } by {
+    rock_is_counted(scan, result, cube_count)
+  }
 
   Labels { slots: [:live("rock", cube_count)] }
 }
@@ -103,11 +109,20 @@ pub fn Labels.add(edit self, names: [Name]) -> List<Label> {
     result.has(other) or @is_taken(other) == (old self).is_taken(other)
   }
 
+  // The volumes stay exact, and no palette mentions a new number.
   claim @total() == (old self).total()
+  claim every scan: Scan {
+    if scan.is_counted_by(old self) {
+      scan.is_counted_by(self) and every label in result { not scan.mentions(label) }
+    }
+  } by {
+    same_meanings_count_alike(scan, old self, self)
+  }
 
   var added = List<Label>(), number = 0
   for name in names {
     invariant @total() == (old self).total()
+    invariant every label: Label { @volume(label) == (old self).volume(label) }
     invariant 0 <= number <= @slots.size and every lower in 0..number { @is_taken(lower) }
     invariant every label in added { label <= number and @slots.get(label) is some(:live(_, 0)) }
     invariant every j in 0..added.size {
@@ -149,7 +164,13 @@ pub fn Labels.merge(edit self, source: Label, target: Label) {
     other == source or other == target or @volume(other) == (old self).volume(other)
   }
 
+  // The volumes stay exact, though no block changes.
   claim @total() == (old self).total()
+  claim every scan: Scan {
+    if scan.is_counted_by(old self) { scan.is_counted_by(self) }
+  } by {
+    if succeeds { merge_is_counted(scan, old self, self, source, target) }
+  }
 
   // A merge frees no number.
   claim every label: Label { @is_taken(label) == (old self).is_taken(label) }

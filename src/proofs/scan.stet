@@ -1,0 +1,69 @@
+// How a change to the labels or to one block changes the count of a whole scan.
+
+part of scan
+
+pub proof fn rock_is_counted(scan: Scan, labels: Labels, cube_count: Int) {
+  require scan.is_all_rock(cube_count), labels.volume(rock) == cube_count
+  require every label: Label { label == rock or labels.volume(label) == 0 }
+  claim scan.is_counted_by(labels)
+
+  prove every label: Label { labels.volume(label) == scan.volume(labels, label) } by {
+    prove every block in scan.blocks {
+      labels.count_in(block.cubes(), label) == if label == rock { block.cubes().size } else { 0 }
+    } by {
+      prove every cube in block.cubes() { labels.resolve(cube) == rock }
+    }
+  }
+}
+
+// Only the numbers that the scan mentions matter.
+pub proof fn same_meanings_count_alike(scan: Scan, was: Labels, now: Labels) {
+  require scan.is_counted_by(was)
+  require every label: Label { now.volume(label) == was.volume(label) }
+  require every number: Label {
+    if scan.mentions(number) {
+      now.is_taken(number) and now.resolve(number) == was.resolve(number)
+    }
+  }
+
+  claim scan.is_counted_by(now)
+
+  prove every label: Label { scan.volume(now, label) == scan.volume(was, label) } by {
+    prove every block in scan.blocks {
+      now.count_in(block.cubes(), label) == was.count_in(block.cubes(), label)
+    } by {
+      prove every cube in block.cubes() { scan.mentions(cube) } by {
+        prove lists(block.palette, cube)
+      }
+    }
+  }
+}
+
+pub proof fn merge_is_counted(scan: Scan, was: Labels, now: Labels, source: Label, target: Label) {
+  require source != target
+  require every stored: Label {
+    now.resolve(stored) == if was.resolve(stored) == source { target } else { was.resolve(stored) }
+  }
+
+  claim scan.volume(now, source) == 0
+  claim scan.volume(now, target) == scan.volume(was, target) + scan.volume(was, source)
+  claim every other: Label {
+    other == source or other == target or scan.volume(now, other) == scan.volume(was, other)
+  }
+
+  prove every block in scan.blocks { now.count_in(block.cubes(), source) == 0 }
+  prove every block in scan.blocks {
+    now.count_in(block.cubes(), target)
+      == was.count_in(block.cubes(), target) + was.count_in(block.cubes(), source)
+  }
+
+  prove every other: Label {
+    other == source or other == target or scan.volume(now, other) == scan.volume(was, other)
+  } by {
+    if other != source and other != target {
+      prove every block in scan.blocks {
+        now.count_in(block.cubes(), other) == was.count_in(block.cubes(), other)
+      }
+    }
+  }
+}
