@@ -4,7 +4,7 @@ part proofs/block
 
 import bytes { Bytes }
 import ./bit_fields
-import ./labels { Label, Labels }
+import ./labels { Label, Labels, rock }
 
 pub const max_cubes = 32_768
 
@@ -124,6 +124,9 @@ fn make_palette(cubes: [Label]) -> (List<Tally>, List<u16>) {
 
 pub fn Block.width(self) -> bit_fields.Width { bit_fields.width_for(@palette.size) }
 pub fn Block.cube_count(self) -> Int { @palette.sum(tally => Int(tally.count)) }
+
+// Such a block isn't stored.
+pub fn Block.is_all_rock(self) -> Bool { @palette is [only] and only.label == rock }
 
 // Returns the number that's stored for a cube, which may be an alias.
 pub fn Block.stored_at(self, position: Size) -> Label {

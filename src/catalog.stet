@@ -4,6 +4,7 @@ import ./block { Block, Tally, cubes_in, share }
 import ./geometry { BlockId, Grid, Point }
 import ./index { Index, Location, lists }
 import ./labels { Label, Labels, Name, rock, same_numbers }
+import ./scan { Scan, mentions_are_listed, new_block_is_counted, same_meanings_count_alike }
 
 pub type Catalog { pub readonly grid: Grid, pub readonly labels: Labels, pub readonly index: Index }
   // A number that a palette mentions isn't free, so it can't be given to a new label.
@@ -12,9 +13,18 @@ pub type Catalog { pub readonly grid: Grid, pub readonly labels: Labels, pub rea
   // No edit makes or loses a cube.
   claim @labels.total() == @grid.x * @grid.y * @grid.z
 
+// Whether all of the volumes and the index are true of a scan.
+pub spec fn Catalog.describes(self, scan: Scan) -> Bool {
+  scan.is_counted_by(@labels) and scan.is_listed_by(@index)
+}
+
 // Returns the catalog of a store that has no blocks yet.
 pub fn Catalog.new(grid: Grid, take labels: Labels) -> Catalog {
   proved require labels.total() == grid.x * grid.y * grid.z
+
+  claim every scan: Scan {
+    if scan.is_all_rock(labels.total()) and scan.is_counted_by(labels) { result.describes(scan) }
+  }
 
   Catalog { grid, labels, index: Index.new() }
 }
@@ -57,6 +67,16 @@ pub fn Catalog.blocks_of(self, label: Label) -> List<BlockId> {
     }
   }
 
+  // So it misses none of the label's cubes.
+  claim every scan: Scan, id: BlockId {
+    if label != rock
+        and @describes(scan)
+        and scan.blocks.get(id) is some(block)
+        and any cube in block.cubes() { @labels.resolve(cube) == label } {
+      result.has(id)
+    }
+  }
+
   // Rock may be anywhere, since a block that's all rock isn't in the index.
   claim if label == rock {
     every point: Point {
@@ -74,6 +94,16 @@ pub fn Catalog.blocks_of(self, label: Label) -> List<BlockId> {
 pub fn Catalog.replace(edit self, id: BlockId, before: Block, after: Block, location: Location?) {
   require after.palette.all(tally => @labels.is_taken(tally.label))
   require after.cube_count() == before.cube_count()
+  proved require after.is_exact() and (location is none) == after.is_all_rock()
+
+  // The volumes and the index stay exact.
+  claim every scan: Scan {
+    if (old self).describes(scan) and scan.blocks.get(id) == before {
+      @describes(scan.with_block(id, after))
+    }
+  } by {
+    new_block_is_counted(scan, old @labels, @labels, id, after)
+  }
 
   claim every label: Label {
     @labels.volume(label)
@@ -131,8 +161,15 @@ pub fn Catalog.release_aliases(edit self) {
   claim every label: Label { @labels.volume(label) == (old @labels).volume(label) }
   claim every label, _ in @index.touched { @labels.resolve(label) == (old @labels).resolve(label) }
   claim every label: Label { not @labels.is_alias(label) or @index.touched.has(label) }
+  claim every scan: Scan {
+    if (old self).describes(scan) { @describes(scan) }
+  } by {
+    same_meanings_count_alike(scan, old @labels, @labels)
+  }
 
   for number in 0..@labels.slots.size {
+    invariant every kept, _ in @index.touched { @labels.is_taken(kept) }
+
     label = u32(number)
     if @labels.is_alias(label) and not @index.touched.has(label) { @labels.release(label) }
   }
@@ -140,6 +177,9 @@ pub fn Catalog.release_aliases(edit self) {
 
 pub fn Catalog.add_label(edit self, name: Name) -> Label {
   claim every id: BlockId { not @index.touches(result, id) }
+  claim every scan: Scan {
+    if (old self).describes(scan) { @describes(scan) and not scan.mentions(result) }
+  }
 
   @labels.add([name])[0]
 }

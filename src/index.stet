@@ -30,6 +30,9 @@ pub fn Index.add(edit self, id: BlockId, palette: [Tally], location: Location) {
   }
 
   claim every label, _ in @touched { (old @touched).has(label) or lists(palette, label) }
+  claim every block: BlockId {
+    @locations.get(block) == if block == id { some(location) } else { (old @locations).get(block) }
+  }
 
   @locations[id] = location
   for tally in palette { @touched.get_or_insert(tally.label, Set()).add(id) }
@@ -42,6 +45,9 @@ pub fn Index.remove(edit self, id: BlockId, palette: [Tally]) {
   }
 
   claim every label, _ in @touched { (old @touched).has(label) }
+  claim every block: BlockId {
+    @locations.get(block) == if block == id { none } else { (old @locations).get(block) }
+  }
 
   _ = @locations.swap_remove(id)
   for tally in palette {

@@ -3,12 +3,13 @@
 
 part proofs/scan
 
-import ./block { Block }
-import ./index { lists }
-import ./labels { Label, Labels, rock }
+import ./block { Block, share, share_is_count }
+import ./geometry { BlockId }
+import ./index { Index, lists }
+import ./labels { Label, Labels, rock, same_numbers }
 
 // Every block, by its number. That includes those that are all rock, and aren't stored.
-pub spec data Scan { blocks: List<Block> }
+pub spec data Scan { blocks: List<Block> } where blocks.size <= Int.max_value()
 
 pub spec fn Scan.with_block(self, id: Int, block: Block) -> Scan {
   Scan { blocks: if 0 <= id < @blocks.size { @blocks.with_item_at(id, block) } else { @blocks } }
@@ -32,9 +33,21 @@ pub spec fn Scan.is_counted_by(self, labels: Labels) -> Bool {
     }
 }
 
+// The index lists each stored block under just the numbers in its palette. The others are all rock.
+pub spec fn Scan.is_listed_by(self, index: Index) -> Bool {
+  (every id: BlockId {
+    index.locations.has(id) == (@blocks.get(id) is some(block) and not block.is_all_rock())
+  })
+    and every number: Label, id: BlockId {
+      index.touches(number, id)
+        == (@blocks.get(id) is some(block)
+          and not block.is_all_rock()
+          and lists(block.palette, number))
+    }
+}
+
 // Whether these are the blocks of a new store.
 pub spec fn Scan.is_all_rock(self, cube_count: Int) -> Bool {
-  (every block in @blocks {
-    block.is_exact() and block.palette is [only] and only.label == rock
-  }) and @blocks.sum(block => block.cubes().size) == cube_count
+  (every block in @blocks { block.is_exact() and block.is_all_rock() })
+    and @blocks.sum(block => block.cubes().size) == cube_count
 }

@@ -117,8 +117,7 @@ pub fn Transaction.rewrite(edit self, id: BlockId, change: fn(Block, Labels) -> 
   after = change(before, @snapshot.catalog.labels)
   if after == before { return }
 
-  is_all_rock = after.palette is [only] and only.label == rock
-  location: Location? = if is_all_rock { none } else { @write(id, after) }
+  location: Location? = if after.is_all_rock() { none } else { @write(id, after) }
   @snapshot.catalog.replace(id, before, after, location)
 }
 

@@ -67,3 +67,43 @@ pub proof fn merge_is_counted(scan: Scan, was: Labels, now: Labels, source: Labe
     }
   }
 }
+
+pub proof fn new_block_is_counted(scan: Scan, was: Labels, now: Labels, id: BlockId, after: Block) {
+  require scan.is_counted_by(was), same_numbers(now, was), id < scan.blocks.size
+  require after.is_exact(), every tally in after.palette { was.is_taken(tally.label) }
+  require every label: Label {
+    now.volume(label)
+      == was.volume(label)
+        - share(scan.blocks[id].palette, was, label)
+        + share(after.palette, was, label)
+  }
+
+  claim scan.with_block(id, after).is_counted_by(now)
+
+  next = scan.with_block(id, after)
+  prove every label: Label { now.volume(label) == next.volume(now, label) } by {
+    share_is_count(scan.blocks[id], was, label)
+    share_is_count(after, was, label)
+    prove now.volume(label) == next.volume(was, label)
+    prove every block in next.blocks {
+      now.count_in(block.cubes(), label) == was.count_in(block.cubes(), label)
+    }
+  }
+
+  prove every number: Label {
+    if next.mentions(number) { scan.mentions(number) or lists(after.palette, number) }
+  }
+}
+
+pub proof fn mentions_are_listed(scan: Scan, index: Index) {
+  require scan.is_listed_by(index)
+  claim every number: Label {
+    if scan.mentions(number) { number == rock or index.touched.has(number) }
+  }
+
+  prove every id, block in scan.blocks {
+    every tally in block.palette { tally.label == rock or index.touched.has(tally.label) }
+  } by {
+    prove block.is_all_rock() or index.touches(tally.label, id)
+  }
+}
