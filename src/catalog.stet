@@ -2,7 +2,7 @@
 
 import ./block { Block, Tally, cubes_in, share }
 import ./geometry { BlockId, Grid, Point }
-import ./index { Index, Location, lists }
+import ./index { Index, Location, is_in, lists }
 import ./labels { Label, Labels, Name, rock, same_numbers }
 import ./scan { Scan, mentions_are_listed, new_block_is_counted, same_meanings_count_alike }
 
@@ -121,6 +121,13 @@ pub fn Catalog.replace(edit self, id: BlockId, before: Block, after: Block, loca
 
   claim every label: Label, other: BlockId {
     other == id or @index.touches(label, other) == (old @index).touches(label, other)
+  }
+
+  claim every byte: Int {
+    @index.owners(byte)
+      == (old @index).owners(byte)
+        - Int(is_in(byte, (old @index).locations.get(id)))
+        + Int(is_in(byte, location))
   }
 
   recount(edit @labels, before.palette, after.palette)

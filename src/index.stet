@@ -23,6 +23,15 @@ pub fn Index.touches(self, label: Label, id: BlockId) -> Bool {
   @touched.get(label) is some(ids) and ids.has(id)
 }
 
+// How many blocks are stored in a byte of the file.
+pub spec fn Index.owners(self, byte: Int) -> Int {
+  @locations.entry_list().count(entry => entry.value.extent.has(byte))
+}
+
+pub spec fn is_in(byte: Int, location: Location?) -> Bool {
+  location is some(stored) and stored.extent.has(byte)
+}
+
 pub fn Index.add(edit self, id: BlockId, palette: [Tally], location: Location) {
   claim every label: Label, block: BlockId {
     @touches(label, block)
@@ -32,6 +41,13 @@ pub fn Index.add(edit self, id: BlockId, palette: [Tally], location: Location) {
   claim every label, _ in @touched { (old @touched).has(label) or lists(palette, label) }
   claim every block: BlockId {
     @locations.get(block) == if block == id { some(location) } else { (old @locations).get(block) }
+  }
+
+  claim every byte: Int {
+    @owners(byte)
+      == (old self).owners(byte)
+        - Int(is_in(byte, (old @locations).get(id)))
+        + Int(location.extent.has(byte))
   }
 
   @locations[id] = location
@@ -49,6 +65,10 @@ pub fn Index.remove(edit self, id: BlockId, palette: [Tally]) {
     @locations.get(block) == if block == id { none } else { (old @locations).get(block) }
   }
 
+  claim every byte: Int {
+    @owners(byte) == (old self).owners(byte) - Int(is_in(byte, (old @locations).get(id)))
+  }
+
   _ = @locations.swap_remove(id)
   for tally in palette {
     edit ids = @touched.get(tally.label) else continue
@@ -61,7 +81,15 @@ pub spec fn lists(palette: [Tally], label: Label) -> Bool {
   any tally in palette { tally.label == label }
 }
 
-pub fn Index.extents(self) -> List<Extent> { @locations.map((_, location) => location.extent) }
+pub fn Index.extents(self) -> List<Extent> {
+  claim every byte: Int { result.count(extent => extent.has(byte)) == @owners(byte) }
+
+  @locations.map((_, location) => location.extent)
+}
 
 // Returns the size that the file of blocks needs.
-pub fn Index.end(self) -> Size { @extents().map(extent => extent.end()).max() else 0 }
+pub fn Index.end(self) -> Size {
+  claim every _, location in @locations { location.extent.end() <= result }
+
+  @extents().map(extent => extent.end()).max() else 0
+}

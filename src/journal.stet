@@ -30,6 +30,9 @@ pub fn Draft.add(edit self, id: BlockId, encoded_block: [u8]) {
 }
 
 pub fn Draft.finish(take self, catalog: Catalog) -> Writer {
+  // No edit commits an index in which two blocks share a byte.
+  proved require every byte: Int { catalog.index.owners(byte) <= 1 }
+
   encoded_index = bytes.encode(catalog.index)
   head = Head.of(catalog, encoded_index)
 

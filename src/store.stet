@@ -8,7 +8,7 @@ import ./block { Block }
 import ./catalog { Catalog }
 import ./files { Damaged, Head }
 import ./geometry { BlockId, Grid }
-import ./index { Location }
+import ./index { Location, is_in }
 import ./journal { Journal }
 import ./labels { Label, Labels, Name, rock }
 import ./space { FreeSpace }
@@ -105,6 +105,10 @@ pub fn read<E>(folder: Path, look: fn(Snapshot) fails E) {
 
 // An edit under way. Its blocks go straight into a draft of the journal, and aren't kept in memory.
 pub type Transaction { snapshot: Snapshot, space: FreeSpace, draft: journal.Draft }
+  // A byte of the file of blocks belongs to one block at most, and then isn't offered to another.
+  claim every byte: Int {
+    @snapshot.catalog.index.owners(byte) + @space.offers(byte) <= 1
+  }
 
 pub fn Transaction.catalog(self) -> read Catalog { @snapshot.catalog }
 pub fn Transaction.add_label(edit self, name: Name) -> Label { @snapshot.catalog.add_label(name) }
@@ -122,6 +126,16 @@ pub fn Transaction.rewrite(edit self, id: BlockId, change: fn(Block, Labels) -> 
 }
 
 fn Transaction.write(edit self, id: BlockId, block: Block) -> Location {
+  claim if succeeds {
+    every byte: Int {
+      @snapshot.catalog.index.owners(byte)
+          - Int(is_in(byte, @snapshot.catalog.index.locations.get(id)))
+          + Int(is_in(byte, result))
+          + @space.offers(byte)
+        <= 1
+    }
+  }
+
   encoded = bytes.encode(block)
   @draft.add(id, encoded)
   extent = @space.place(encoded.size, @snapshot.catalog.index.locations.get(id)?.extent)
@@ -134,7 +148,7 @@ pub fn edit_blocks<T: Owned, E>(folder: Path, work: fn(edit Transaction) -> T fa
   var answer: T? = none
   file_changes.save_by_writer("{folder}/journal", (edit out) => {
     snapshot = Snapshot.load(folder)
-    space = FreeSpace.around(snapshot.catalog.index.extents())
+    space = FreeSpace.around(snapshot.catalog.index.extents()) else fail Damaged.index
     draft = journal.Draft.new(out.take(), snapshot.catalog.index.end())
     var transaction = Transaction { snapshot, space, draft }
     answer = work(edit transaction)

@@ -126,3 +126,18 @@ test "a damaged journal is reported, and kept" (position: u8) {
   expect change_labels("scan", _ => {}) fails Damaged
   expect io.read("scan/journal") == contents
 }
+
+test "an index whose blocks share bytes isn't edited, even with a good checksum" {
+  create_sample()
+  set_cubes([1, 1, 0, 0, 1, 1, 0, 0])
+  snapshot = Snapshot.load("scan")
+  good = snapshot.catalog
+  var forged = copy good.index
+  forged.add(1, [], good.index.locations[0])
+  catalog = Catalog.of(good.grid, good.labels, forged) else panic("no number was freed")
+  io.save("scan/index", bytes.encode(forged))
+  io.save("scan/labels", Head.of(catalog, bytes.encode(forged)).encode())
+
+  expect set_cubes(second) fails Damaged.index
+  expect cubes_now() == [1, 1, 0, 0, 1, 1, 0, 0]
+}
