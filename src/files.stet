@@ -15,6 +15,11 @@ import ./geometry { BlockId, Grid }
 import ./index { Index, Location }
 import ./labels { Labels }
 
+pub fn labels_path(folder: Path) -> Path { "{folder}/labels" }
+pub fn index_path(folder: Path) -> Path { "{folder}/index" }
+pub fn blocks_path(folder: Path) -> Path { "{folder}/blocks" }
+pub fn journal_path(folder: Path) -> Path { "{folder}/journal" }
+
 // This is all that adding, merging and listing labels have to read. A store has no index until its
 // blocks are first edited.
 pub type Head {

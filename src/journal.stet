@@ -48,7 +48,7 @@ pub type Journal { pub readonly file: io.File, pub readonly summary: Summary }
 
 // Returns none if no edit is waiting to be applied.
 pub fn Journal.open(folder: Path) -> Journal? {
-  file = io.open("{folder}/journal") catch io.Error { reason: :missing, .. } { return none }
+  file = io.open(files.journal_path(folder)) catch io.Error { reason: :missing, .. } { return none }
   summary = read_summary(file) else fail Damaged.journal
   Journal { file, summary }
 }
@@ -79,7 +79,7 @@ pub fn apply(folder: Path) {
 
   // This also syncs the folder. The journal's writer may have been killed before it did that, and
   // no block may be overwritten while a power cut could still take the journal away.
-  blocks = io.open_to_write("{folder}/blocks")
+  blocks = io.open_to_write(files.blocks_path(folder))
 
   // If an earlier try's sync failed, the part that it added to the file can stay lost even when
   // it's written again. Cutting that part off makes the system allocate it afresh.
@@ -92,7 +92,7 @@ pub fn apply(folder: Path) {
 
   blocks.resize(index.end())
   blocks.sync()
-  io.save("{folder}/index", journal.summary.encoded_index)
-  io.save("{folder}/labels", journal.summary.head.encode())
-  io.remove("{folder}/journal")
+  io.save(files.index_path(folder), journal.summary.encoded_index)
+  io.save(files.labels_path(folder), journal.summary.head.encode())
+  io.remove(files.journal_path(folder))
 }

@@ -1,4 +1,5 @@
 // These tests run the real main on a simulated machine, with a store in the folder `scan`.
+import codec
 import file_details
 import ./model { Cube, Model, Step, View }
 import server/scenarios {
@@ -239,6 +240,43 @@ test "labels from before the first paint aren't taken for an empty store" with s
     _ = fossil("paint 1 box 0 0 0")
     write_file("scan/labels", backup)
     expect_failure("paint 2 box 4 0 0", 3, "the index is damaged")
+  })
+}
+
+test "a lost index or file of blocks is reported" with scenarios {
+  with_store(() => {
+    paint_merged_sample()
+    name = each("index", "blocks")
+    main_host().edit_disk(disk => { _ = disk.files.swap_remove("scan/{name}") })
+    for command in ["check", "slice z 0", "blocks", "paint 3 box 0 0 0", "fold"] {
+      outcome = run_command("scan {command}")
+      expect outcome.exit_code == 3 and outcome.stdout == ""
+    }
+  })
+}
+
+fn write_hex(path: Str, hex: Str) { write_file(path, codec.from_hex(hex) else panic("{hex}")) }
+
+// The other tests read only what the same code wrote, so they'd miss a change in the order of cubes
+// or bits that scrambled every existing store.
+test "a store that the first version wrote reads the same" with scenarios {
+  labels = "8350a916b5d0e381d8f465c25f1044726f636b1819c25f1045736b756c6c0cc171fc01c25f104766"
+    + "65617468657206c25f1044636c61770284507fa1ac8badf8b2030305031b441ad15de99c3827"
+  index = "82d173f5f26a016200010361000062000104610002610164008287ab64fa1b17302f0d82f461fcfa"
+    + "00181e018287ab64fa1bfe828aaf82f461fcfa181e181a"
+  blocks = "824c169e19a4026ae145e401050306000e04024a0061eaa6a99b26000000824c169e19a3026ae145"
+    + "e40102000b0205484459a95509000000"
+
+  with_machine(() => {
+    write_hex("scan/labels", labels)
+    write_hex("scan/index", index)
+    write_hex("scan/blocks", blocks)
+    expect fossil("slice z 0") == "1 1 1 1 .\n1 3 1 1 .\n. 3 . . 1\n"
+    expect fossil("slice z 1") == ". . 4 . .\n. 3 . . 1\n. 3 . 1 1\n"
+    expect fossil("slice z 2") == ". . 4 . .\n. 3 . . .\n. 3 . . 1\n"
+    expect fossil("volumes")
+      == "0\t25\trock\n1\t12\tskull\n2\t-\tmerged into 1\n3\t6\tfeather\n4\t2\tclaw\n"
+    expect fossil("fold") == "folded 1 block, 0 left\n" and fossil("check").starts_with("ok")
   })
 }
 

@@ -31,11 +31,11 @@ pub fn create(folder: Path, grid: Grid) {
     fail FolderError.not_empty
   }
 
-  io.save("{folder}/labels", Head.new(grid).encode())
+  io.save(files.labels_path(folder), Head.new(grid).encode())
 }
 
 fn lock_store(folder: Path, is_shared: Bool) -> io.Lock {
-  if not io.exists("{folder}/labels") { fail FolderError.no_store }
+  if not io.exists(files.labels_path(folder)) { fail FolderError.no_store }
   io.lock("{folder}/", shared: is_shared)
 }
 
@@ -46,7 +46,7 @@ fn lock_to_edit(folder: Path) -> io.Lock {
   lock
 }
 
-fn load_head(folder: Path) -> Head { Head.decode(io.read("{folder}/labels")) }
+fn load_head(folder: Path) -> Head { Head.decode(io.read(files.labels_path(folder))) }
 
 pub fn read_labels(folder: Path) -> Labels {
   _lock = lock_store(folder, is_shared: true)
@@ -62,7 +62,7 @@ pub fn change_labels<T: Owned, E>(folder: Path, change: fn(edit Labels) -> T fai
   _lock = lock_to_edit(folder)
   var head = load_head(folder)
   answer = head.change_labels(change)
-  io.save("{folder}/labels", head.encode())
+  io.save(files.labels_path(folder), head.encode())
   answer
 }
 
@@ -71,16 +71,19 @@ pub fn change_labels<T: Owned, E>(folder: Path, change: fn(edit Labels) -> T fai
 pub type Snapshot { pub readonly catalog: Catalog, blocks: io.File?, pending: Journal? }
 
 fn Snapshot.load(folder: Path) -> Snapshot {
-  blocks: io.File? = io.open("{folder}/blocks") catch io.Error { reason: :missing, .. } { none }
+  blocks: io.File? = io.open(files.blocks_path(folder)) catch io.Error { reason: :missing, .. } {
+    none
+  }
+
   if Journal.open(folder) is some(pending) {
     return Snapshot { catalog: pending.catalog(), blocks, pending }
   }
 
   head = load_head(folder)
-  catalog = if head.index_checksum is none and not io.exists("{folder}/index") {
+  catalog = if head.index_checksum is none and not io.exists(files.index_path(folder)) {
     Catalog.new(head.grid, head.labels)
   } else {
-    files.decode_catalog(head, io.read("{folder}/index"))
+    files.decode_catalog(head, io.read(files.index_path(folder)))
   }
 
   Snapshot { catalog, blocks, pending: none }
@@ -146,7 +149,7 @@ fn Transaction.write(edit self, id: BlockId, block: Block) -> Location {
 pub fn edit_blocks<T: Owned, E>(folder: Path, work: fn(edit Transaction) -> T fails E) -> T {
   _lock = lock_to_edit(folder)
   var answer: T? = none
-  file_changes.save_by_writer("{folder}/journal", (edit out) => {
+  file_changes.save_by_writer(files.journal_path(folder), (edit out) => {
     snapshot = Snapshot.load(folder)
     space = FreeSpace.around(snapshot.catalog.index.extents()) else fail Damaged.index
     draft = journal.Draft.new(out.take(), snapshot.catalog.index.end())
