@@ -13,6 +13,7 @@ import io
 import ./catalog { Catalog }
 import ./files { Damaged, Head }
 import ./geometry { BlockId }
+import ./index { Location }
 
 // `starts` says where each new block is in the journal. The index says where it's going.
 // `old_end` is the size that the file of blocks had before this edit.
@@ -72,7 +73,40 @@ pub fn apply(folder: Path) {
     io.File.sync returned _ and io.save.calls.size == 2 and io.save never failed
   }
 
+  // Those two saves are the journal's own index and labels, each under its own name.
+  claim before io.remove(removed, _) {
+    removed == files.journal_path(folder)
+      and any Journal.open(from) returned opened {
+        from == folder
+          and opened is some(pending)
+          and is_saved(files.index_path(folder), pending.summary.encoded_index)
+          and is_saved(files.labels_path(folder), pending.summary.head.encode())
+      }
+  }
+
+  // Each of its blocks is written where that index says, with its checksum, before the sync.
+  claim before io.File.sync(synced) {
+    (any io.open_to_write(path, _, _) returned file {
+      path == files.blocks_path(folder) and file.name == synced.name
+    })
+      and any Journal.open(_) returned opened {
+        opened is some(pending)
+          and last Journal.catalog(_) returned catalog
+          and every id, _ in pending.summary.starts {
+            is_written(synced, catalog.index.locations.get(id))
+          }
+      }
+  }
+
   claim before io.File.write_at(_, _, _) { io.File.sync never called }
+  claim before io.File.resize(_, _) { io.File.sync never called }
+
+  // Once a block has been written, the file isn't cut short of any block.
+  claim before io.File.resize(_, size) {
+    io.File.write_at never called
+      or (last Journal.catalog(_) returned catalog
+        and every _, location in catalog.index.locations { location.extent.end() <= size })
+  }
 
   journal = Journal.open(folder) else return
   index = journal.catalog().index
@@ -85,6 +119,10 @@ pub fn apply(folder: Path) {
   // it's written again. Cutting that part off makes the system allocate it afresh.
   blocks.resize(journal.summary.old_end)
   for id, start in journal.summary.starts {
+    invariant every done, _ in journal.summary.starts {
+      _rest.has(done) or is_written(blocks, index.locations.get(done))
+    }
+
     location = index.locations.get(id) else fail Damaged.journal
     encoded = files.read_encoded_block(journal.file, start, id, location)
     blocks.write_at(location.extent.start, encoded)
@@ -95,4 +133,16 @@ pub fn apply(folder: Path) {
   io.save(files.index_path(folder), journal.summary.encoded_index)
   io.save(files.labels_path(folder), journal.summary.head.encode())
   io.remove(files.journal_path(folder))
+}
+
+spec fn is_written(blocks: io.File, location: Location?) -> Bool {
+  location is some(place) and any io.File.write_at(file, at, contents) returned _ {
+    file.name == blocks.name
+      and at == place.extent.start
+      and files.checksum(contents) == place.checksum
+  }
+}
+
+spec fn is_saved(path: Path, contents: [u8]) -> Bool {
+  any io.save(to, saved, durable) returned _ { to == path and saved == contents and durable }
 }
