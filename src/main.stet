@@ -18,6 +18,16 @@ import ./slice { Axis, Slice }
 import ./store
 import ./strokes
 
+// A command has no other way to change a file.
+claim never uses files except [
+  files.read,
+  io.lock,
+  store.create,
+  store.change_labels,
+  store.edit_blocks,
+  store.Transaction.rewrite,
+]
+
 // Keeps a label for every cube of a fossil scan, in the folder STORE.
 data Options { store: cli.File, command: Command }
 

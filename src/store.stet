@@ -41,6 +41,9 @@ fn lock_store(folder: Path, is_shared: Bool) -> io.Lock {
 
 // Takes the lock, and finishes any edit that was interrupted after its commit.
 fn lock_to_edit(folder: Path) -> io.Lock {
+  claim before journal.apply(_) { io.lock(shared: false) returned _ }
+  claim if succeeds { journal.apply(folder) returned _ }
+
   lock = lock_store(folder, is_shared: false)
   journal.apply(folder)
   lock
@@ -49,6 +52,8 @@ fn lock_to_edit(folder: Path) -> io.Lock {
 fn load_head(folder: Path) -> Head { Head.decode(io.read(files.labels_path(folder))) }
 
 pub fn read_labels(folder: Path) -> Labels {
+  claim never uses files except [files.read, io.lock]
+
   _lock = lock_store(folder, is_shared: true)
   if Journal.open(folder) is some(pending) {
     pending.summary.head.labels
@@ -59,6 +64,13 @@ pub fn read_labels(folder: Path) -> Labels {
 
 // This replaces one small file, so it takes the same time however many blocks there are.
 pub fn change_labels<T: Owned, E>(folder: Path, change: fn(edit Labels) -> T fails E) -> T {
+  // It starts from the last commit, and changes the store by one save, which is durable.
+  claim before load_head(_) { lock_to_edit(folder) returned _ }
+  claim never uses files except [files.read, lock_to_edit, io.save]
+  claim if succeeds {
+    last io.save(path, _, durable) returned _ and path == files.labels_path(folder) and durable
+  }
+
   _lock = lock_to_edit(folder)
   var head = load_head(folder)
   answer = head.change_labels(change)
@@ -102,6 +114,8 @@ pub fn Snapshot.block(self, id: BlockId) -> Block {
 }
 
 pub fn read<E>(folder: Path, look: fn(Snapshot) fails E) {
+  claim never uses files except [files.read, io.lock]
+
   _lock = lock_store(folder, is_shared: true)
   look(Snapshot.load(folder))
 }
@@ -119,6 +133,7 @@ pub fn Transaction.add_label(edit self, name: Name) -> Label { @snapshot.catalog
 // Replaces a block with what `change` makes of it. A transaction can do that once for each block.
 pub fn Transaction.rewrite(edit self, id: BlockId, change: fn(Block, Labels) -> Block) {
   require not @draft.starts.has(id)
+  claim never uses files except [files.read, journal.Draft.add]
 
   before = @snapshot.block(id)
   after = change(before, @snapshot.catalog.labels)
@@ -147,6 +162,23 @@ fn Transaction.write(edit self, id: BlockId, block: Block) -> Location {
 
 // Makes all of the edit or none of it. If `work` fails, the store is as it was.
 pub fn edit_blocks<T: Owned, E>(folder: Path, work: fn(edit Transaction) -> T fails E) -> T {
+  // It starts from the last commit, and changes the store only by way of the journal.
+  claim before file_changes.save_by_writer(_, _, _) { lock_to_edit(folder) returned _ }
+  claim never uses files except [
+    files.read,
+    io.lock,
+    file_changes.save_by_writer,
+    file_changes.Writer.add,
+    journal.apply,
+  ]
+
+  // It succeeds just when the journal has been saved durably.
+  claim before file_changes.save_by_writer(path, durable, _) {
+    path == files.journal_path(folder) and durable
+  }
+
+  claim succeeds == file_changes.save_by_writer returned _
+
   _lock = lock_to_edit(folder)
   var answer: T? = none
   file_changes.save_by_writer(files.journal_path(folder), (edit out) => {
