@@ -59,6 +59,13 @@ pub fn Catalog.blocks_mentioning(self, is_chosen: pure fn(Label) -> Bool) -> Lis
   found.keys().sorted()
 }
 
+// Whether the index lists a block for a label or one of its aliases. Rock may be in any block.
+pub spec fn Catalog.may_have(self, id: BlockId, label: Label) -> Bool {
+  label == rock or any stored: Label {
+    @index.touches(stored, id) and @labels.resolve(stored) == label
+  }
+}
+
 // Returns the blocks that may have cubes of a label, under its own number or an alias's.
 pub fn Catalog.blocks_of(self, label: Label) -> List<BlockId> {
   claim if label != rock {

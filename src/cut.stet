@@ -1,7 +1,8 @@
 // Splits a label in two by a plane.
 
 import ./block { Block }
-import ./geometry { Point, Region, positions_differ }
+import ./catalog { Catalog }
+import ./geometry { BlockId, Point, Region, positions_differ }
 import ./labels { Label, Labels, Name }
 import ./plane { Plane }
 import ./store { Transaction }
@@ -17,10 +18,47 @@ pub Missed is Shown {
 
 // Returns the new label.
 pub fn cut(edit transaction: Transaction, chosen: Label, name: Name, plane: Plane) -> Label {
+  spec start = old transaction.catalog()
+
+  // Each block that changes is cut by this plane, and the new label has a number that was free.
+  claim before Catalog.replace(catalog, id, before, after, _) {
+    any Transaction.add_label(_, _) returned piece {
+      region = catalog.grid.block_region(id)
+      if before.cubes().size == region.cube_count() {
+        is_cut(after, before, catalog.labels, region, Cut { chosen, piece, plane })
+      }
+    }
+  }
+
+  claim if succeeds {
+    Transaction.add_label returned result and not start.labels.is_taken(result)
+  }
+
+  // No block is skipped that may have a cube of the label on the side that the plane faces.
+  claim if succeeds {
+    every point: Point, id: BlockId {
+      if start.grid.region().has(point)
+          and id == start.grid.block_of(point)
+          and plane.faces(point)
+          and start.may_have(id, chosen) {
+        store.was_rewritten(id)
+      }
+    }
+  }
+
   transaction.catalog().labels.check_live(chosen)
   grid = transaction.catalog().grid
   plan = Cut { chosen, piece: transaction.add_label(name), plane }
-  for id in transaction.catalog().blocks_of(chosen) {
+  ids = transaction.catalog().blocks_of(chosen)
+  for at, id in ids {
+    invariant every done in ids[..at] {
+      every point: Point {
+        if grid.region().has(point) and done == grid.block_of(point) and plane.faces(point) {
+          store.was_rewritten(done)
+        }
+      }
+    }
+
     region = grid.block_region(id)
     if not plane.faces_any(region) { continue }
     transaction.rewrite(id, (block, labels) => cut_block(block, labels, region, plan))

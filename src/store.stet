@@ -10,7 +10,7 @@ import ./files { Damaged, Head }
 import ./geometry { BlockId, Grid }
 import ./index { Location, is_in }
 import ./journal { Journal }
-import ./labels { Label, Labels, Name, rock }
+import ./labels { Label, Labels, Name, rock, same_numbers }
 import ./space { FreeSpace }
 
 pub type FolderError = no_store | not_empty
@@ -131,9 +131,35 @@ pub fn Transaction.catalog(self) -> read Catalog { @snapshot.catalog }
 pub fn Transaction.add_label(edit self, name: Name) -> Label { @snapshot.catalog.add_label(name) }
 
 // Replaces a block with what `change` makes of it. A transaction can do that once for each block.
-pub fn Transaction.rewrite(edit self, id: BlockId, change: fn(Block, Labels) -> Block) {
+pub fn Transaction.rewrite(edit self, id: BlockId, change: pure fn(Block, Labels) -> Block) {
   require not @draft.starts.has(id)
   claim never uses files except [files.read, journal.Draft.add]
+  claim @catalog().grid == (old self).catalog().grid
+  claim same_numbers(@catalog().labels, (old self).catalog().labels)
+
+  // The catalog is told of the block that was read, and of just what `change` made of it.
+  claim if succeeds {
+    any Snapshot.block(_, read_id) returned found {
+      made = change(found, (old self).catalog().labels)
+      read_id == id
+        and (made == found
+          or any Catalog.replace(_, replaced, before, after, _) returned _ {
+            replaced == id and before == found and after == made
+          })
+    }
+  }
+
+  // Unless that's all rock, it's in the journal, and the index has its size and checksum.
+  claim before Catalog.replace(_, _, _, after, location) {
+    if location is some(place) {
+      any journal.Draft.add(_, added, encoded) returned _ {
+        added == id
+          and bytes.spells(encoded, after)
+          and place.extent.size == encoded.size
+          and place.checksum == files.checksum(encoded)
+      }
+    }
+  }
 
   before = @snapshot.block(id)
   after = change(before, @snapshot.catalog.labels)
@@ -158,6 +184,11 @@ fn Transaction.write(edit self, id: BlockId, block: Block) -> Location {
   @draft.add(id, encoded)
   extent = @space.place(encoded.size, @snapshot.catalog.index.locations.get(id)?.extent)
   Location { extent, checksum: files.checksum(encoded) }
+}
+
+// Whether a block has been through `rewrite`, in the call that a claim is about.
+pub spec fn was_rewritten(id: Int) -> Bool {
+  any Transaction.rewrite(_, rewritten, _) returned _ { rewritten == id }
 }
 
 // Makes all of the edit or none of it. If `work` fails, the store is as it was.
