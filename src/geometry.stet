@@ -147,6 +147,8 @@ pub fn Grid.block_count(self) -> Int { @blocks_along(@x) * @blocks_along(@y) * @
 
 // The number of the block that a cube of the grid is in.
 pub spec fn Grid.block_of(self, point: Point) -> Int {
+  claim 0 <= result <= Int.max_value()
+
   @block_at(point.x / @block_side, point.y / @block_side, point.z / @block_side)
 }
 

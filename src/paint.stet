@@ -1,7 +1,8 @@
 // Gives a label to every cube in a shape.
 
 import ./block { Block }
-import ./geometry { BlockId, OutsideGrid, Point, Region, max_side, positions_differ }
+import ./catalog { Catalog }
+import ./geometry { BlockId, Grid, OutsideGrid, Point, Region, max_side, positions_differ }
 import ./labels { Label, Labels }
 import ./shapes { Shape }
 import ./store { Transaction }
@@ -10,17 +11,83 @@ pub data Stroke { label: Label, shape: Shape }
 
 // Paints the strokes in order. Each block is rewritten once, however many of them reach it.
 pub fn paint(edit transaction: Transaction, strokes: [Stroke]) {
+  spec start = old transaction.catalog()
+
+  // Each block that changes is as if all of the strokes had been painted on it.
+  claim before Catalog.replace(catalog, id, before, after, _) {
+    region = catalog.grid.block_region(id)
+    if before.cubes().size == region.cube_count() {
+      is_painted(after.cubes(), before, catalog.labels, region, strokes)
+    }
+  }
+
+  // No block is skipped in which a cube would change.
+  claim if succeeds {
+    every point: Point, was: Label {
+      if start.grid.region().has(point) and painted(strokes, point, was) != was {
+        store.was_rewritten(start.grid.block_of(point))
+      }
+    }
+  }
+
   grid = transaction.catalog().grid
-  var by_block = Map<BlockId, List<Stroke>>()
   for stroke in strokes {
     transaction.catalog().labels.check_live(stroke.label)
     if not stroke.shape.fits(grid.region()) { fail OutsideGrid { grid } }
-    for id in grid.blocks_in(stroke.shape.bounds()) { by_block.get_or_insert(id, []).push(stroke) }
   }
 
+  by_block = group_by_block(strokes, grid)
   for id, reaching in by_block {
+    invariant every done, _ in by_block { _rest.has(done) or store.was_rewritten(done) }
+    invariant transaction.catalog().grid == grid
+
     region = grid.block_region(id)
+    prove every point: Point, was: Label {
+      if region.has(point) {
+        painted(reaching, point, was) == painted(strokes, point, was)
+      }
+    }
+
     transaction.rewrite(id, (block, labels) => paint_block(block, labels, region, reaching))
+  }
+}
+
+// Returns the strokes that may reach each block, in order.
+fn group_by_block(strokes: [Stroke], grid: Grid) -> Map<BlockId, List<Stroke>> {
+  claim every point: Point { stands_for(result, strokes, grid, point) }
+
+  var by_block = Map<BlockId, List<Stroke>>()
+  for at, stroke in strokes {
+    invariant every point: Point { stands_for(by_block, strokes[..at], grid, point) }
+
+    ids = grid.blocks_in(stroke.shape.bounds())
+    for next, id in ids {
+      invariant every point: Point {
+        is_done = any done in ids[..next] { done == grid.block_of(point) }
+        stands_for(by_block, strokes[..if is_done { at + 1 } else { at }], grid, point)
+      }
+
+      by_block.get_or_insert(id, []).push(stroke)
+    }
+  }
+
+  by_block
+}
+
+// The strokes that are listed for a cube's block do to it just what all of the strokes do.
+spec fn stands_for(
+  by_block: Map<BlockId, List<Stroke>>,
+  strokes: [Stroke],
+  grid: Grid,
+  point: Point,
+) -> Bool {
+  not grid.region().has(point) or every was: Label {
+    painted(strokes, point, was)
+      == if by_block.get(grid.block_of(point)) is some(listed) {
+        painted(listed, point, was)
+      } else {
+        was
+      }
   }
 }
 
