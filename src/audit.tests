@@ -1,7 +1,13 @@
+import bytes { Bytes }
+import io
+import system { FakeDisk }
+import ./block { Tally }
+import ./files { Head }
 import ./geometry { Grid }
 import ./index { Location }
 import ./labels { Labels }
 import ./space { Extent }
+import ./store
 
 // Returns the catalog of a store whose two blocks each hold the labels 1 and 0.
 fn catalog_with(second_start: Size) -> Catalog {
@@ -34,4 +40,48 @@ test "each kind of mismatch is found" {
   labels.add_cubes(labels.add(["jaw"])[0], 1)
   miscounted = Catalog.of(good.grid, labels, good.index) else panic("no number was freed")
   expect census_of([1, 0], [0, 1]).compare(miscounted) fails :volume(1)
+}
+
+// This is written just as a Block is, but may have any counts.
+data Forged { palette: List<Tally>, packed: List<u8> }
+
+Forged is Bytes
+
+// Returns a block of four cubes, with a bit of `entries` for each.
+fn forged_block(rock_count: u16, skull_count: u16, entries: u8) -> Block {
+  palette = [Tally { label: 0, count: rock_count }, Tally { label: 1, count: skull_count }]
+  bytes.try_decode<Block>(bytes.encode(Forged { palette, packed: [entries, 0, 0, 0] }))
+    else panic("it has a block's layout")
+}
+
+fn store_with(block: Block) {
+  store.create("scan", Grid { x: 4, y: 1, z: 1, block_side: 4 })
+  _ = store.change_labels("scan", (edit labels) => labels.add(["skull", "jaw"]))
+  store.edit_blocks("scan", (edit transaction) => transaction.rewrite(0, (_, _) => copy block))
+}
+
+fn check_store() {
+  store.read("scan", snapshot => { _ = audit(snapshot) })
+}
+
+with Fs, Disk, FileInfo, FileControl = FakeDisk.new()
+
+test "a check counts a block's entries, and doesn't trust its palette" {
+  (skull_count, entries) = each((u16(1), u8(0b0110)), (2, 0b0111), (0, 0))
+  store_with(forged_block(4 - skull_count, skull_count, entries))
+  expect check_store() fails Mismatch.palette(0)
+}
+
+test "a check finds a wrong volume that has a good checksum" {
+  store_with(forged_block(2, 2, 0b0110))
+  expect check_store() succeeds
+
+  var head = Head.decode(io.read("scan/labels"))
+  head.change_labels((edit labels) => {
+    labels.add_cubes(1, -1)
+    labels.add_cubes(2, 1)
+  })
+
+  io.save("scan/labels", head.encode())
+  expect check_store() fails Mismatch.volume(1)
 }

@@ -201,6 +201,14 @@ test "one bad stroke stops them all" with scenarios {
   })
 }
 
+// Flips one bit of a file, or else cuts it short.
+fn damage(path: Str, position: u16, bit: u8?) {
+  var contents = read_file_bytes(path) else panic("the store has that file")
+  at = Int(position) % contents.size
+  if bit is some(n) { contents[at] ^= u8(1) << (n % 8) } else { contents.truncate(at) }
+  write_file(path, contents)
+}
+
 test "a flipped bit or a lost end is reported" (position: u16, bit: u8?) with scenarios {
   with_store(() => {
     paint_merged_sample()
@@ -210,10 +218,7 @@ test "a flipped bit or a lost end is reported" (position: u16, bit: u8?) with sc
     _ = fossil("paint 0 box 0-4 0-2 0-1")
     _ = fossil("paint 1 ball 2 1 0 2")
     name = each("labels", "index", "blocks")
-    var contents = read_file_bytes("scan/{name}") else panic("the store has that file")
-    at = Int(position) % contents.size
-    if bit is some(n) { contents[at] ^= u8(1) << (n % 8) } else { contents.truncate(at) }
-    write_file("scan/{name}", contents)
+    damage("scan/{name}", position, bit)
 
     for command in ["check", "slice z 0", "paint 3 box 0-4 0-2 0"] {
       outcome = run_command("scan {command}")
@@ -467,6 +472,33 @@ test "whatever fails, an edit doesn't lose the one that's left in the journal" w
   with_store(() => {
     leave_paint_in_journal()
     check_all_or_nothing(each(Edit.merge, Edit.cut_rock).arguments, reads: whole_state)
+  })
+}
+
+// With a journal waiting, parts of the other files are stale, and damage there does no harm.
+test "damage is never shown, nor built on" (position: u16, bit: u8?) with scenarios {
+  set_time_limit(120s)
+  with_store(() => {
+    leave_paint_in_journal()
+    reads = ["volumes", "slice z 0", "slice x 4", "blocks", "blocks 1", "check"]
+    answers = reads.map(command => fossil(command))
+    damage("scan/{each("labels", "index", "blocks", "journal")}", position, bit)
+
+    for _ in 0..2 {
+      for i, command in reads {
+        outcome = run_command("scan {command}")
+        if outcome.exit_code == 0 {
+          expect outcome.stdout == answers[i]
+        } else {
+          expect outcome.exit_code == 3 and outcome.stderr.ends_with("is damaged\n")
+          expect answers[i].starts_with(outcome.stdout)
+        }
+      }
+
+      // This changes nothing, but applies the journal if it can.
+      applied = run_command("scan paint 3 box 0 0 0")
+      expect applied.exit_code == 0 or applied.stderr.ends_with("is damaged\n")
+    }
   })
 }
 

@@ -117,10 +117,10 @@ test "an edit that's still in the journal can be read on a full disk" {
   expect cubes_now() == second
 }
 
-test "a damaged journal is reported, and kept" (position: u8) {
+test "a damaged journal is reported, and kept" {
   leave_in_journal()
   var contents = io.read("scan/journal")
-  contents[Int(position) % contents.size] ^= 0x10
+  contents[each(0..contents.size)] ^= 0x10
   io.save("scan/journal", contents)
   expect cubes_now() fails Damaged
   expect change_labels("scan", _ => {}) fails Damaged
