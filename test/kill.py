@@ -38,17 +38,35 @@ fossil("start", "strokes", "".join(strokes))
 fossil("start", "merge 2 1")
 before = state("start")
 
-for edit in ["cut 1 f --through 9,9,0 --toward 2,1,1", "fold", "paint 3 ball 48 48 0 45", "merge 1 4"]:
+# Only `strokes` reads these.
+more_strokes = "".join(f"{3 + y % 3} box 0-{y} {y} 0-3\n" for y in range(SIDE))
+with open("strokes.txt", "w") as text:
+    text.write(more_strokes)
+
+edits = [
+    "cut 1 f --through 9,9,0 --toward 2,1,1",
+    "cut 0 slab --through 48,48,0 --toward 1,-2,3",
+    "fold",
+    "paint 3 ball 48 48 0 45",
+    "strokes",
+    "merge 1 4",
+]
+
+for edit in edits:
     shutil.copytree("start", "scan")
     began = time.monotonic()
-    fossil("scan", edit)
+    fossil("scan", edit, more_strokes)
     duration = time.monotonic() - began
     after = state("scan")
+    assert after != before, edit
     shutil.rmtree("scan")
 
     for _ in range(20):
         shutil.copytree("start", "scan")
-        child = subprocess.Popen([PROGRAM, "scan", *edit.split()], stdout=subprocess.DEVNULL)
+        with open("strokes.txt") as text:
+            child = subprocess.Popen(
+                [PROGRAM, "scan", *edit.split()], stdin=text, stdout=subprocess.DEVNULL
+            )
         time.sleep(rng.uniform(0, duration))
         child.kill()
         was_acknowledged = child.wait() == 0
