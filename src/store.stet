@@ -166,6 +166,8 @@ pub fn Transaction.rewrite(edit self, id: BlockId, change: pure fn(Block, Labels
   if after == before { return }
 
   location: Location? = if after.is_all_rock() { none } else { @write(id, after) }
+
+  // allow(slow-guard): it only loops over the two palettes, which `replace` does anyway.
   @snapshot.catalog.replace(id, before, after, location)
 }
 
