@@ -191,6 +191,15 @@ test "strokes are painted in order" with scenarios {
   })
 }
 
+test "cubes can move within a block and leave its palette as it was" with scenarios {
+  with_store(() => {
+    _ = fossil("paint 1 box 1 0 0")
+    before = fossil("blocks")
+    _ = fossil("strokes", input: "0 box 1 0 0\n1 box 0 1 0")
+    expect fossil("blocks") == before and fossil("slice z 0 --columns 0-1") == ". .\n1 .\n. .\n"
+  })
+}
+
 test "one bad stroke stops them all" with scenarios {
   with_store(() => {
     bad = each("1 box 0 0", "-1 box 0 0 0", "1 ball 0 0 0 -1", "1 box 0-1000000 0 0", "1")
@@ -372,15 +381,19 @@ fn expect_same_blocks(expected: Model, label: model.Number) {
 data Turn { step: Step, view: View, label: model.Number }
 type Turns = List<Turn> where it.size <= 24
 
-// These leave three labels that share blocks, so that the generated steps have something to work
-// on.
+// These leave labels that share blocks, one of them merged, so that the generated steps have
+// something to work on.
 const opening: List<Step> = [
+  :add,
+  :add,
   :add,
   :add,
   :add,
   :paint(:ball(1, 1, 1, 1, 2)),
   :paint(:box(2, 2, 4, 0, 2, 0, 1)),
   :paint(:box(3, 0, 4, 2, 3, 1, 1)),
+  :strokes([:box(5, 2, 4, 0, 1, 2, 2), :box(4, 3, 4, 1, 3, 2, 2)]),
+  :merge(4, 1),
 ]
 
 fn compare_with_model(grid: model.Grid, turns: [Turn]) {
@@ -388,6 +401,8 @@ fn compare_with_model(grid: model.Grid, turns: [Turn]) {
     _ = fossil("create {grid.x} {grid.y} {grid.z} --block {grid.block_side}")
     var expected = Model.new(grid)
     for step in opening { take_step(edit expected, step) }
+    expect_same_as(expected)
+    expect_same_blocks(expected, 1)
     for turn in turns {
       take_step(edit expected, turn.step)
       expect_same_as(expected)
