@@ -97,17 +97,11 @@ fn make_palette(cubes: [Label]) -> (List<Tally>, List<u16>) {
     // The palette counts just the runs that are done.
     invariant counts_exactly(palette, cubes[..start])
     invariant cubes_in(palette) == start
-    invariant every tally in palette { cubes.has(tally.label) }
 
     label = cubes[start]
     var end = start + 1
     while end < cubes.size and cubes[end] == label {
       invariant start < end <= cubes.size and every i in start..end { cubes[i] == label }
-      invariant every other: Label {
-        cubes[..end].count(cube => cube == other)
-          == cubes[..start].count(cube => cube == other)
-            + if other == label { end - start } else { 0 }
-      }
 
       end += 1
     }
@@ -164,6 +158,7 @@ pub fn Block.folded(self, labels: Labels) -> Block {
     prove every label: Label {
       share(result.palette, labels, label) == share(@palette, labels, label)
     } by {
+      // Each palette counts its own block's cubes, and those have the same labels.
       share_is_count(self, labels, label)
       share_is_count(result, labels, label)
       same_labels_count_alike(result.cubes(), @cubes(), labels, label)

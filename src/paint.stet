@@ -39,7 +39,6 @@ pub fn paint(edit transaction: Transaction, strokes: [Stroke]) {
   by_block = group_by_block(strokes, grid)
   for id, reaching in by_block {
     invariant every done, _ in by_block { _rest.has(done) or store.was_rewritten(done) }
-    invariant transaction.catalog().grid == grid
 
     region = grid.block_region(id)
     prove every point: Point, was: Label {
@@ -125,13 +124,7 @@ fn paint_block(block: Block, labels: Labels, region: Region, strokes: [Stroke]) 
   }
 
   var cubes = block.unpack(labels)
-  for at, stroke in strokes {
-    invariant if block.cubes().size == region.cube_count() {
-      is_painted(cubes, block, labels, region, strokes[..at])
-    }
-
-    paint_cubes(edit cubes, region, stroke)
-  }
+  for stroke in strokes { paint_cubes(edit cubes, region, stroke) }
 
   Block.pack(cubes)
 }
@@ -142,8 +135,6 @@ fn paint_cubes(edit cubes: [Label], region: Region, stroke: Stroke) {
 
   reached = region.overlap(stroke.shape.bounds()) else return
   for z in reached.z.first..reached.z.last + 1 {
-    invariant is_painted_up_to(0, z, cubes, old cubes, region, stroke)
-
     for y in reached.y.first..reached.y.last + 1 {
       invariant is_painted_up_to(y, z, cubes, old cubes, region, stroke)
 

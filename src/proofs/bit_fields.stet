@@ -31,8 +31,6 @@ spec fn is_pending(word: u64, count: Int, start: Int, numbers: [u16], width: Wid
 proof fn number_is_in_stream(numbers: [u16], width: Width, i: Int, k: Int) {
   require 0 <= i < numbers.size, 0 <= k < width
   claim stream_bit(numbers, width, i * width + k) == has_bit(u64(numbers[i]), k)
-
-  prove (i * width + k) / width == i and (i * width + k) % width == k
 }
 
 proof fn number_joins(word: u64, count: Int, start: Int, numbers: [u16], width: Width, i: Int) {
@@ -46,7 +44,6 @@ proof fn number_joins(word: u64, count: Int, start: Int, numbers: [u16], width: 
       == (k < count + width and stream_bit(numbers, width, start + k))
   } by {
     bit_of_join(word, numbers[i], count, width, k)
-    if count <= k < count + width { number_is_in_stream(numbers, width, i, k - count) }
   }
 }
 
@@ -60,8 +57,6 @@ proof fn bit_of_join(word: u64, number: u16, count: Int, width: Width, k: Int) {
 proof fn word_leaves(word: u64, count: Int, start: Int, numbers: [u16], width: Width) {
   require 32 <= count < 64, is_pending(word, count, start, numbers, width)
   claim is_pending(word >> 32, count - 32, start + 32, numbers, width)
-
-  prove every k in 0..64 { has_bit(word >> 32, k) == (k < 32 and has_bit(word, k + 32)) }
 }
 
 proof fn bit_of_load(packed: [u8], at: Int, k: Int) {
@@ -69,9 +64,7 @@ proof fn bit_of_load(packed: [u8], at: Int, k: Int) {
   claim has_bit(u64(packed.load_le32(at)), k) == stored_bit(packed, 8 * at + k)
 
   prove (8 * at + k) / 8 == at + k / 8 and (8 * at + k) % 8 == k % 8
-  prove has_bit(u64(packed.load_le32(at)), k) == has_bit(u64(packed[at + k / 8]), k % 8) by {
-    cases k / 8
-  }
+  prove has_bit(u64(packed.load_le32(at)), k) == has_bit(u64(packed[at + k / 8]), k % 8)
 }
 
 proof fn word_is_stored(
@@ -92,19 +85,8 @@ proof fn word_is_stored(
   prove every bit in 0..8 * at + min(count, 32) {
     stored_bit(after, bit) == stream_bit(numbers, width, bit)
   } by {
-    if bit >= 8 * at {
-      bit_of_load(after, at, bit - 8 * at)
-      prove has_bit(u64(u32.wrap(word)), bit - 8 * at) == has_bit(word, bit - 8 * at)
-    } else {
-      prove stored_bit(after, bit) == stored_bit(before, bit)
-    }
+    if bit >= 8 * at { bit_of_load(after, at, bit - 8 * at) }
   }
-}
-
-proof fn bit_of_field(word: u32, shift: Int, width: Width, k: Int) {
-  require 0 <= shift < 8, 0 <= k < 64
-  claim has_bit(u64(u16.wrap((word >> shift) & ((u32(1) << width) - 1))), k)
-    == (k < width and has_bit(u64(word), shift + k)) by bits
 }
 
 proof fn reads_back(packed: [u8], numbers: [u16], width: Width, i: Size) {
@@ -114,17 +96,13 @@ proof fn reads_back(packed: [u8], numbers: [u16], width: Width, i: Size) {
   claim number_at(packed, width, i) == numbers[i]
 
   start = i * width
-  prove start + width <= numbers.size * width
   word = packed.load_le32(start / 8)
   found = u16.wrap((word >> (start % 8)) & ((u32(1) << width) - 1))
   prove every k in 0..64 { has_bit(u64(found), k) == has_bit(u64(numbers[i]), k) } by {
-    bit_of_field(word, start % 8, width, k)
     bit_of_join(0, numbers[i], 0, width, k)
     if k < width {
       bit_of_load(packed, start / 8, start % 8 + k)
       number_is_in_stream(numbers, width, i, k)
     }
   }
-
-  prove u64(found) == u64(numbers[i])
 }

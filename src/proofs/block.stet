@@ -9,6 +9,7 @@ pub proof fn share_is_count(block: Block, labels: Labels, label: Label) {
   share_below(block.palette, block.cubes(), labels, label, 1 << 32)
 }
 
+// The same, for the numbers below `end`, which are taken one at a time.
 proof fn share_below(palette: [Tally], cubes: [Label], labels: Labels, label: Label, end: Int) {
   require counts_exactly(palette, cubes), 0 <= end <= 1 << 32
   decreases end
@@ -37,6 +38,7 @@ proof fn share_below(palette: [Tally], cubes: [Label], labels: Labels, label: La
           0
         }
 
+    // The cubes gain the same number as the palette does.
     prove cubes.count(cube => cube < end and labels.resolve(cube) == label)
       == cubes.count(cube => cube < end - 1 and labels.resolve(cube) == label)
         + if labels.resolve(last) == label { cubes.count(cube => cube == last) } else { 0 }

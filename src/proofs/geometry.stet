@@ -22,11 +22,6 @@ proof fn steps_of_block(grid: Grid, id: BlockId, x: Int, y: Int, z: Int) {
     (grid.block_at(x, y, z) == id)
       == (x == id % across and y == id / across % down and z == id / across / down)
   }
-
-  if 0 <= x < across and 0 <= y < down and 0 <= z {
-    digits_are_unique(across, z * down + y, x, id / across, id % across)
-    digits_are_unique(down, z, y, id / across / down, id / across % down)
-  }
 }
 
 spec fn Grid.is_listed(self, step: Point, ids: [BlockId]) -> Bool {

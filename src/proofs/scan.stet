@@ -10,8 +10,6 @@ pub proof fn rock_is_counted(scan: Scan, labels: Labels, cube_count: Int) {
   prove every label: Label { labels.volume(label) == scan.volume(labels, label) } by {
     prove every block in scan.blocks {
       labels.count_in(block.cubes(), label) == if label == rock { block.cubes().size } else { 0 }
-    } by {
-      prove every cube in block.cubes() { labels.resolve(cube) == rock }
     }
   }
 }
@@ -31,10 +29,6 @@ pub proof fn same_meanings_count_alike(scan: Scan, was: Labels, now: Labels) {
   prove every label: Label { scan.volume(now, label) == scan.volume(was, label) } by {
     prove every block in scan.blocks {
       now.count_in(block.cubes(), label) == was.count_in(block.cubes(), label)
-    } by {
-      prove every cube in block.cubes() { scan.mentions(cube) } by {
-        prove lists(block.palette, cube)
-      }
     }
   }
 }
@@ -49,22 +43,6 @@ pub proof fn merge_is_counted(scan: Scan, was: Labels, now: Labels, source: Labe
   claim scan.volume(now, target) == scan.volume(was, target) + scan.volume(was, source)
   claim every other: Label {
     other == source or other == target or scan.volume(now, other) == scan.volume(was, other)
-  }
-
-  prove every block in scan.blocks { now.count_in(block.cubes(), source) == 0 }
-  prove every block in scan.blocks {
-    now.count_in(block.cubes(), target)
-      == was.count_in(block.cubes(), target) + was.count_in(block.cubes(), source)
-  }
-
-  prove every other: Label {
-    other == source or other == target or scan.volume(now, other) == scan.volume(was, other)
-  } by {
-    if other != source and other != target {
-      prove every block in scan.blocks {
-        now.count_in(block.cubes(), other) == was.count_in(block.cubes(), other)
-      }
-    }
   }
 }
 
@@ -82,16 +60,12 @@ pub proof fn new_block_is_counted(scan: Scan, was: Labels, now: Labels, id: Bloc
 
   next = scan.with_block(id, after)
   prove every label: Label { now.volume(label) == next.volume(now, label) } by {
+    // The two palettes count just the cubes that leave the scan and those that join it.
     share_is_count(scan.blocks[id], was, label)
     share_is_count(after, was, label)
-    prove now.volume(label) == next.volume(was, label)
     prove every block in next.blocks {
       now.count_in(block.cubes(), label) == was.count_in(block.cubes(), label)
     }
-  }
-
-  prove every number: Label {
-    if next.mentions(number) { scan.mentions(number) or lists(after.palette, number) }
   }
 }
 
@@ -99,11 +73,5 @@ pub proof fn mentions_are_listed(scan: Scan, index: Index) {
   require scan.is_listed_by(index)
   claim every number: Label {
     if scan.mentions(number) { number == rock or index.touched.has(number) }
-  }
-
-  prove every id, block in scan.blocks {
-    every tally in block.palette { tally.label == rock or index.touched.has(tally.label) }
-  } by {
-    prove block.is_all_rock() or index.touches(tally.label, id)
   }
 }
