@@ -7,6 +7,9 @@
   that another edit rewrites. Nothing runs in the background.
 - It names three kinds of mark: rock, feather trace and bone. Here only rock is special. It's label
   0, and every cube starts as rock. Feather traces and bones are labels that the user names.
+- It doesn't say what a partly restored backup should do. A file of labels from before a merge or an
+  `add` can't be told from the current one if no block has changed since, so the store then reads as
+  it was at that time. Noticing that would make each merge write a second file.
 
 ## Rules that must always hold
 1. Each label's volume is its exact number of cubes, after any edit or kill.
@@ -35,3 +38,5 @@
 - Room that blocks give up is reused by later edits. The file of blocks only shrinks from its end.
 - Damage is reported by the commands that read the damaged part, and nothing repairs it. A slice may
   have printed its earlier rows by then.
+- `volumes` checks the labels against the index's checksum, so it reports a damaged index, or labels
+  from an older backup. `add` and `merge` read only the labels, and leave that for the next read.

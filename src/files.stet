@@ -20,8 +20,8 @@ pub fn index_path(folder: Path) -> Path { "{folder}/index" }
 pub fn blocks_path(folder: Path) -> Path { "{folder}/blocks" }
 pub fn journal_path(folder: Path) -> Path { "{folder}/journal" }
 
-// This is all that adding, merging and listing labels have to read. A store has no index until its
-// blocks are first edited.
+// This is all that adding and merging labels have to read. A store has no index until its blocks
+// are first edited.
 pub type Head {
   pub readonly grid: Grid,
   pub readonly labels: Labels,
@@ -78,8 +78,13 @@ pub fn Head.decode(sealed: [u8]) -> Head {
   bytes.try_decode<Head>(contents) else fail Damaged.labels
 }
 
+// Fails unless these labels and this index were saved together.
+pub fn Head.check_index(self, encoded_index: [u8]) {
+  if @index_checksum != checksum(encoded_index) { fail Damaged.index }
+}
+
 pub fn decode_catalog(head: Head, encoded_index: [u8]) -> Catalog {
-  if head.index_checksum != checksum(encoded_index) { fail Damaged.index }
+  head.check_index(encoded_index)
   index = bytes.try_decode<Index>(encoded_index) else fail Damaged.index
   Catalog.of(head.grid, head.labels, index) else fail Damaged.index
 }

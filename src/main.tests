@@ -245,6 +245,7 @@ test "a file from an older backup is reported" with scenarios {
     write_file("scan/{name}", backup)
     message = if name == "blocks" { "block 0 is damaged" } else { "the index is damaged" }
     expect_failure("slice z 0", 3, message)
+    if name != "blocks" { expect_failure("volumes", 3, message) }
   })
 }
 
@@ -254,6 +255,7 @@ test "labels from before the first paint aren't taken for an empty store" with s
     _ = fossil("paint 1 box 0 0 0")
     write_file("scan/labels", backup)
     expect_failure("paint 2 box 4 0 0", 3, "the index is damaged")
+    expect_failure("volumes", 3, "the index is damaged")
   })
 }
 

@@ -51,15 +51,23 @@ fn lock_to_edit(folder: Path) -> io.Lock {
 
 fn load_head(folder: Path) -> Head { Head.decode(io.read(files.labels_path(folder))) }
 
+// Returns none if the store's blocks have never been edited.
+fn read_index(folder: Path, head: Head) -> List<u8>? {
+  if head.index_checksum is none and not io.exists(files.index_path(folder)) { return none }
+  io.read(files.index_path(folder))
+}
+
 pub fn read_labels(folder: Path) -> Labels {
   claim never uses files except [files.read, io.lock]
 
   _lock = lock_store(folder, is_shared: true)
-  if Journal.open(folder) is some(pending) {
-    pending.summary.head.labels
-  } else {
-    load_head(folder).labels
-  }
+  if Journal.open(folder) is some(pending) { return pending.summary.head.labels }
+
+  // Labels from an older backup pass their own checksum, and only the index shows that they're
+  // stale.
+  head = load_head(folder)
+  if read_index(folder, head) is some(encoded) { head.check_index(encoded) }
+  head.labels
 }
 
 // This replaces one small file, so it takes the same time however many blocks there are.
@@ -92,10 +100,10 @@ fn Snapshot.load(folder: Path) -> Snapshot {
   }
 
   head = load_head(folder)
-  catalog = if head.index_checksum is none and not io.exists(files.index_path(folder)) {
-    Catalog.new(head.grid, head.labels)
+  catalog = if read_index(folder, head) is some(encoded) {
+    files.decode_catalog(head, encoded)
   } else {
-    files.decode_catalog(head, io.read(files.index_path(folder)))
+    Catalog.new(head.grid, head.labels)
   }
 
   Snapshot { catalog, blocks, pending: none }
