@@ -82,24 +82,58 @@ under 200 MB of memory. Memory grows with the number of blocks that are stored o
 spans, and a cut of rock spans the whole grid.
 
 ## What's proved
+The proofs are about what a command does with the labels, the index and the blocks that it has
+read. They stop at the disk: that a command reads back what the last one saved, even after a kill,
+is only tested. They also don't say that a valid paint, cut or fold is accepted. That's tested too.
+
+- **Volumes.** A new store's volumes are exact. If they're exact for the whole scan, they still are
+  after a label is added, two are merged, a block is replaced or aliases are freed. Exact means that
+  they equal a count of every cube's entry, aliases included. Whatever was read, the volumes that
+  are saved add up to the grid's cubes.
+- **Blocks.** Each cube reads back with the label that it was packed with, at every width. Every
+  block that an edit stores has a palette that counts its entries exactly. Each cube of the grid is
+  in just one block, at a position of its own.
+- **The index.** If it lists each stored block under just the numbers in its palette, it still does
+  after a block is replaced. No edit commits an index in which two blocks share a byte.
 - **Merges.** A merge gives the source's cubes and volume to the target, and changes no other
   label's. An alias always leads straight to a live label.
-- **Volumes.** Packing a block counts each label's cubes exactly. Replacing a block changes each
-  volume by just the difference between the two palettes' counts, with aliases included. That the
-  volumes therefore stay exact across whole commands is only tested.
-- **Cuts.** For any label but rock, a cut finds every block that the index lists for it or for its
-  aliases. Unpacking a block resolves its aliases. In an unpacked block, the cut moves exactly the
-  chosen label's cubes that the plane faces, and no others. The formula for a plane's side, the code
-  that joins these steps, and its shortcut for a block that moves whole are only tested.
-- **Label numbers.** A new label gets a number that's free, and no number that the index mentions is
-  free. Storing a block puts all of its palette in the index, and leaves other blocks' entries alone.
-- **The journal** isn't removed until the blocks have been synced and two files have been saved. That
-  those are the right files, with the right contents, is only tested.
+- **Cuts.** In each block that a cut changes, just the chosen label's cubes that the plane faces get
+  the new label, including those that are stored under an alias. It skips no block that the index
+  lists for the label or its aliases and that the plane faces any of. For rock, that's every block
+  that the plane faces any of. Refusing a cut that leaves one side empty is only tested.
+- **Painting.** In each block that's changed, a cube gets the label of the last stroke that has it,
+  or else keeps its own. No block is skipped in which a cube would change. The test of whether a box
+  or a ball has a cube is shared with the claim, and is only tested.
+- **Folding** leaves every cube of a block with the label that it had, and so every volume too. A
+  fold that says that none is left has rewritten each block that the index lists for an alias.
+- **Label numbers.** A new label gets the lowest free number. If no palette mentions a free number,
+  that's still so after each of the changes under Volumes.
+- **Files.** Reading a store changes no file. An edit of blocks changes the store only by way of the
+  journal, and counts as done just when the journal has been saved durably. The journal isn't
+  removed until each of its blocks has been written where its index says, the file of blocks has
+  been synced, and its index and labels have been saved under their own names. That the journal
+  holds the edit's own index and labels, and that an `add` or a merge saves the labels that it
+  changed, are only tested.
 
-## What's only tested or checked
-- Packing entries into bits is tested against a plain version, at every width.
-- Generated runs of commands are compared with a plain list of cubes, for their slices, volumes,
-  refusals and new numbers. That's also the test of painting and folding.
+The claims on cuts and painting suppose that a block which was read has as many cubes as its place
+in the grid.
+
+## What's checked as it runs
+- Whatever is read has to match its checksum, and the volumes have to add up to the grid's cubes.
+- An index that mentions a free number is reported as damaged. So is one whose blocks overlap, by
+  `check` and by each paint, cut or fold. The proof that blocks share no bytes starts from there.
+- A block is only replaced by one with as many cubes, whose numbers are all in use.
+- Only `check` counts the entries of blocks that it reads. The other commands trust the checksum.
+
+## What's only tested
+- Reading commands and strokes, and all that's printed, including slices and `check`.
+- Generated runs of every edit, on grids of up to 7 cubes a side, are compared with a plain list of
+  cubes: their refusals, new numbers, volumes, lists of blocks, and slices across each axis, with
+  and without a window.
 - Each kind of edit is tested with kills, power cuts and a failing disk at its file operations, and
-  beside a second command. test/kill.py kills the built program too.
-- Checksums are checked on every read. Tests flip bits, truncate files and mix in older ones.
+  beside a second command. That includes `strokes` and a cut of rock. Some are also tried as a
+  store's first edit, or on top of a journal that's still waiting. test/kill.py kills the built
+  program too.
+- Tests of damage flip bits, truncate and remove files, mix in older ones, and forge checksums.
+- The files of a store that the first version wrote still read the same, which pins the order of
+  cubes and bits.
