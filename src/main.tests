@@ -259,6 +259,16 @@ test "labels from before the first paint aren't taken for an empty store" with s
   })
 }
 
+test "labels from an older backup don't give out a number that's in a palette" with scenarios {
+  with_store(() => {
+    backup = read_file_bytes("scan/labels") else panic("the store has that file")
+    expect fossil("add claw") == "4\n"
+    _ = fossil("paint 4 box 0 0 0")
+    write_file("scan/labels", backup)
+    expect_failure("add tooth", 3, "the index is damaged")
+  })
+}
+
 test "a lost index or file of blocks is reported" with scenarios {
   with_store(() => {
     paint_merged_sample()
