@@ -529,6 +529,72 @@ test "damage is never shown, nor built on" (position: u16, bit: u8?) with scenar
   })
 }
 
+// The contents of each file that a store has.
+type Backup = Map<Text, List<u8>>
+
+const file_names: List<Text> = ["labels", "index", "blocks", "journal"]
+
+fn back_up() -> Backup {
+  Map.of_pairs(file_names.filter_map(name => (copy name, try read_file_bytes("scan/{name}"))))
+}
+
+fn lose_file(name: Str) {
+  main_host().edit_disk(disk => { _ = disk.files.swap_remove("scan/{name}") })
+}
+
+fn restore(backup: Backup, names: [Text]) {
+  for name in names {
+    if backup.get(name) is some(contents) {
+      write_file("scan/{name}", contents)
+    } else {
+      lose_file(name)
+    }
+  }
+}
+
+// Each of these changes some blocks.
+const history: List<Text> = [
+  "paint 1 box 0-2 0-1 0",
+  "paint 2 ball 3 1 0 1",
+  "cut 1 snout --through 0,0,0 --toward 1,0,0",
+  "paint 0 box 2-4 0-2 0-1",
+]
+
+// Returns backups from before the history, and from after each of its edits.
+fn back_up_history() -> List<Backup> {
+  var backups: List<Backup> = [back_up()]
+  for command in history {
+    _ = fossil(command)
+    backups.push(back_up())
+  }
+
+  backups
+}
+
+// It leaves the files alone, so putting the right one back still mends the store.
+fn expect_to_report_damage(arguments: Str, input: Str = "") {
+  before = back_up()
+  outcome = run_command(arguments, input: input)
+  expect (arguments, outcome.exit_code, outcome.stdout) == (arguments, 3, "")
+  expect back_up() == before
+}
+
+fn expect_all_to_report_damage() {
+  for arguments in whole_state { expect_to_report_damage(arguments) }
+  for change in Edit.all { expect_to_report_damage(change.arguments, change.input) }
+}
+
+test "no command uses labels and an index from different times" with scenarios {
+  with_store(() => {
+    backups = back_up_history()
+    (now, other) = (each(0..backups.size), each(0..backups.size))
+    if now == other { return }
+    restore(backups[now], file_names)
+    restore(backups[other], [each("labels", "index")])
+    expect_all_to_report_damage()
+  })
+}
+
 test "two commands at once act as if one ran after the other" with scenarios {
   set_time_limit(120s)
   commands = Edit.all.map(change => (change.arguments, change.input))
