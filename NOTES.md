@@ -38,5 +38,5 @@
 - Room that blocks give up is reused by later edits. The file of blocks only shrinks from its end.
 - Damage is reported by the commands that read the damaged part, and nothing repairs it. A slice may
   have printed its earlier rows by then.
-- `volumes` checks the labels against the index's checksum, so it reports a damaged index, or labels
-  from an older backup. `add` and `merge` read only the labels, and leave that for the next read.
+- Every command checks the labels against the index's checksum, so even `add` and `merge` report a
+  damaged index, or labels from an older backup.

@@ -20,7 +20,7 @@ pub fn index_path(folder: Path) -> Path { "{folder}/index" }
 pub fn blocks_path(folder: Path) -> Path { "{folder}/blocks" }
 pub fn journal_path(folder: Path) -> Path { "{folder}/journal" }
 
-// This is all that adding and merging labels have to read. A store has no index until its blocks
+// This is all that adding and merging labels have to write. A store has no index until its blocks
 // are first edited.
 pub type Head {
   pub readonly grid: Grid,

@@ -57,20 +57,22 @@ fn read_index(folder: Path, head: Head) -> List<u8>? {
   io.read(files.index_path(folder))
 }
 
+// Labels from an older backup pass their own checksum, and only the index shows that they're stale.
+fn load_current_head(folder: Path) -> Head {
+  head = load_head(folder)
+  if read_index(folder, head) is some(encoded) { head.check_index(encoded) }
+  head
+}
+
 pub fn read_labels(folder: Path) -> Labels {
   claim never uses files except [files.read, io.lock]
 
   _lock = lock_store(folder, is_shared: true)
   if Journal.open(folder) is some(pending) { return pending.summary.head.labels }
-
-  // Labels from an older backup pass their own checksum, and only the index shows that they're
-  // stale.
-  head = load_head(folder)
-  if read_index(folder, head) is some(encoded) { head.check_index(encoded) }
-  head.labels
+  load_current_head(folder).labels
 }
 
-// This replaces one small file, so it takes the same time however many blocks there are.
+// This replaces one small file. It reads no block, and only takes the index's checksum.
 pub fn change_labels<T: Owned, E>(folder: Path, change: fn(edit Labels) -> T fails E) -> T {
   // It starts from the last commit, and changes the store by one save, which is durable.
   claim before load_head(_) { lock_to_edit(folder) returned _ }
@@ -80,7 +82,7 @@ pub fn change_labels<T: Owned, E>(folder: Path, change: fn(edit Labels) -> T fai
   }
 
   _lock = lock_to_edit(folder)
-  var head = load_head(folder)
+  var head = load_current_head(folder)
   answer = head.change_labels(change)
   io.save(files.labels_path(folder), head.encode())
   answer
