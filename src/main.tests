@@ -595,6 +595,19 @@ test "no command uses labels and an index from different times" with scenarios {
   })
 }
 
+test "a journal that's left behind doesn't ruin a restored backup" with scenarios {
+  with_store(() => {
+    _ = fossil("paint 1 box 0-4 0-2 1")
+    backup = back_up()
+    leave_paint_in_journal()
+    restore(backup, backup.keys())
+    expect_to_report_damage("scan add claw")
+
+    lose_file("journal")
+    expect fossil("slice x 0") == ". . .\n1 1 1\n" and fossil("check").starts_with("ok")
+  })
+}
+
 test "two commands at once act as if one ran after the other" with scenarios {
   set_time_limit(120s)
   commands = Edit.all.map(change => (change.arguments, change.input))
