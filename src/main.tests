@@ -467,18 +467,22 @@ test "so is the first edit, which makes the index and the file of blocks" with s
   with_store(() => check_all_or_nothing(change.arguments, input: change.input, reads: whole_state))
 }
 
-fn set_index_mode(mode: Int) {
-  main_host().run_function(() => file_details.chmod("scan/index", mode) catch e { panic("{e}") })
+fn set_mode(name: Str, mode: Int) {
+  main_host().run_function(() => file_details.chmod("scan/{name}", mode) catch e { panic("{e}") })
+}
+
+fn leave_in_journal(command: Str, unsavable: Str) {
+  set_mode(unsavable, 0o444)
+  outcome = run_command("scan {command}")
+  set_mode(unsavable, 0o644)
+  expect outcome.exit_code == 0 and outcome.stderr.contains("the edit is saved, but stays")
+  expect read_file_bytes("scan/journal") is not none
 }
 
 // Merges, and then paints while the index can't be saved.
 fn leave_paint_in_journal() {
   paint_merged_sample()
-  set_index_mode(0o444)
-  outcome = run_command("scan paint 3 box 0-1 0-2 0")
-  set_index_mode(0o644)
-  expect outcome.exit_code == 0 and outcome.stderr.contains("the edit is saved, but stays")
-  expect read_file_bytes("scan/journal") is not none
+  leave_in_journal("paint 3 box 0-1 0-2 0", unsavable: "index")
 }
 
 test "an edit that reached the journal has succeeded, and the next one applies it" with scenarios {
@@ -605,6 +609,25 @@ test "a journal that's left behind doesn't ruin a restored backup" with scenario
 
     lose_file("journal")
     expect fossil("slice x 0") == ". . .\n1 1 1\n" and fossil("check").starts_with("ok")
+  })
+}
+
+test "a journal is only used with the files from just before or after its edit" with scenarios {
+  with_store(() => {
+    backups = back_up_history()
+    at = each(0..history.size)
+    restore(backups[at], file_names)
+    leave_in_journal(history[at], unsavable: "labels")
+
+    other = each(0..backups.size)
+    restore(backups[other], ["labels", "index", "blocks"])
+    if other == at or other == at + 1 {
+      expect fossil("check").starts_with("ok")
+      _ = fossil("fold")
+      expect back_up() == backups[at + 1]
+    } else {
+      expect_all_to_report_damage()
+    }
   })
 }
 
