@@ -40,3 +40,5 @@
   have printed its earlier rows by then.
 - Every command checks the labels against the index's checksum, so even `add` and `merge` report a
   damaged index, or labels from an older backup.
+- A journal that's beside labels from neither just before nor just after its edit is reported, and
+  no file is changed. If the labels are damaged, the journal is trusted, and replaces them.

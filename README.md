@@ -76,6 +76,9 @@ is damaged or can't be read or written.
 A store has the files `labels`, `index` and `blocks`, and a `journal` while an edit is being
 applied. src/files.stet and src/journal.stet describe them. A block that's all rock isn't stored.
 
+Back up the whole folder while no edit is running, and restore it to an empty one. If you copy a
+backup over a store, remove any `journal` that the backup didn't have.
+
 On a grid of 2048 cubes a side, with 1,000 labels and 200,000 stored blocks, a merge took under
 10 ms, a small paint or a slice about 0.2 s, and a cut or a fold of 140,000 blocks about 10 s, in
 under 200 MB of memory. Memory grows with the number of blocks that are stored or that an edit

@@ -45,7 +45,7 @@ pub fn Head.change_labels<T: Owned, E>(edit self, change: fn(edit Labels) -> T f
   change(edit @labels)
 }
 
-pub type Damaged = labels | index | journal | block(BlockId)
+pub type Damaged = labels | index | journal | stray_journal | block(BlockId)
 
 pub Damaged is Shown {
   fn text(self) -> LogLine {
@@ -53,6 +53,7 @@ pub Damaged is Shown {
       :labels => "the file of labels is damaged"
       :index => "the index is damaged"
       :journal => "the journal is damaged"
+      :stray_journal => "the journal and the labels are from different times"
       :block(id) => "block {id} is damaged"
     }
   }
@@ -77,6 +78,8 @@ pub fn Head.decode(sealed: [u8]) -> Head {
   contents = unseal(sealed) else fail Damaged.labels
   bytes.try_decode<Head>(contents) else fail Damaged.labels
 }
+
+pub fn Head.load(folder: Path) -> Head { Head.decode(io.read(labels_path(folder))) }
 
 // Fails unless these labels and this index were saved together.
 pub fn Head.check_index(self, encoded_index: [u8]) {

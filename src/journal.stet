@@ -15,15 +15,32 @@ import ./files { Damaged, Head }
 import ./geometry { BlockId }
 import ./index { Location }
 
+// Which index the store had before an edit, if it had one.
+pub data Origin { index_checksum: u32? }
+
 // `starts` says where each new block is in the journal. The index says where it's going.
 // `old_end` is the size that the file of blocks had before this edit.
-pub data Summary { head: Head, encoded_index: List<u8>, starts: Map<BlockId, Size>, old_end: Size }
+// A journal that an earlier version left has no `origin`.
+pub data Summary {
+  head: Head,
+  encoded_index: List<u8>,
+  starts: Map<BlockId, Size>,
+  old_end: Size,
+  origin: Origin? = none,
+}
 
 Summary is Bytes { is_saved = true }
 
-pub type Draft { out: Writer, old_end: Size, pub readonly starts: Map<BlockId, Size> = Map() }
+pub type Draft {
+  out: Writer,
+  origin: Origin,
+  old_end: Size,
+  pub readonly starts: Map<BlockId, Size> = Map(),
+}
 
-pub fn Draft.new(take out: Writer, old_end: Size) -> Draft { Draft { out, old_end } }
+pub fn Draft.new(take out: Writer, origin: Origin, old_end: Size) -> Draft {
+  Draft { out, origin, old_end }
+}
 
 pub fn Draft.add(edit self, id: BlockId, encoded_block: [u8]) {
   @starts[id] = @out.position()
@@ -39,7 +56,7 @@ pub fn Draft.finish(take self, catalog: Catalog) -> Writer {
 
   var out = take @out
   summary_start = u64(out.position())
-  summary = Summary { head, encoded_index, starts: @starts, old_end: @old_end }
+  summary = Summary { head, encoded_index, starts: @starts, old_end: @old_end, origin: @origin }
   out.add(files.seal(bytes.encode(summary)))
   out.add(summary_start.le_bytes())
   out
@@ -51,7 +68,18 @@ pub type Journal { pub readonly file: io.File, pub readonly summary: Summary }
 pub fn Journal.open(folder: Path) -> Journal? {
   file = io.open(files.journal_path(folder)) catch io.Error { reason: :missing, .. } { return none }
   summary = read_summary(file) else fail Damaged.journal
+  if not summary.belongs_in(folder) { fail Damaged.stray_journal }
   Journal { file, summary }
+}
+
+// A journal only has the blocks that changed, so it needs the files from just before or after its
+// edit. Restoring a backup can leave it beside others.
+fn Summary.belongs_in(self, folder: Path) -> Bool {
+  origin = @origin else return true
+
+  // Damaged labels don't speak against it, and it will replace them.
+  found = Head.load(folder) catch Damaged { return true }
+  found.index_checksum == origin.index_checksum or found.index_checksum == @head.index_checksum
 }
 
 fn read_summary(file: io.File) -> Summary? {

@@ -306,6 +306,21 @@ test "a store that the first version wrote reads the same" with scenarios {
   })
 }
 
+test "a journal that an earlier version left is still applied" with scenarios {
+  labels = "8350a916b5d0e381d8f462c25f1044726f636b02c25f1045736b756c6c0084507fa1ac8badf8b218"
+    + "20010201e0fa76a5c2"
+  journal = "824c169e19a2026ae145e400010101440200000084ea193c69aa797cb4581f82d173f5f264006100"
+    + "01610062008287ab64fa1bb42e804882f461fcfa0014008350a916b5d0e381d8f462c25f1044726f636b01c2"
+    + "5f1045736b756c6c0184507fa1ac8badf8b218200102011b967cfdcf6200001117ca2f1400000000000000"
+
+  with_machine(() => {
+    write_hex("scan/labels", labels)
+    write_hex("scan/journal", journal)
+    expect fossil("slice z 0") == ". 1\n" and fossil("add jaw") == "2\n"
+    expect read_file_bytes("scan/journal") is none and fossil("slice z 0") == ". 1\n"
+  })
+}
+
 fn field(line: Str, position: Int) -> Str { line.split('\t').get(position) else panic("{line}") }
 fn number_in(text: Str) -> Int { text.trim().to_int() else panic("{text} isn't a number") }
 

@@ -49,8 +49,6 @@ fn lock_to_edit(folder: Path) -> io.Lock {
   lock
 }
 
-fn load_head(folder: Path) -> Head { Head.decode(io.read(files.labels_path(folder))) }
-
 // Returns none if the store's blocks have never been edited.
 fn read_index(folder: Path, head: Head) -> List<u8>? {
   if head.index_checksum is none and not io.exists(files.index_path(folder)) { return none }
@@ -59,7 +57,7 @@ fn read_index(folder: Path, head: Head) -> List<u8>? {
 
 // Labels from an older backup pass their own checksum, and only the index shows that they're stale.
 fn load_current_head(folder: Path) -> Head {
-  head = load_head(folder)
+  head = Head.load(folder)
   if read_index(folder, head) is some(encoded) { head.check_index(encoded) }
   head
 }
@@ -75,7 +73,7 @@ pub fn read_labels(folder: Path) -> Labels {
 // This replaces one small file. It reads no block, and only takes the index's checksum.
 pub fn change_labels<T: Owned, E>(folder: Path, change: fn(edit Labels) -> T fails E) -> T {
   // It starts from the last commit, and changes the store by one save, which is durable.
-  claim before load_head(_) { lock_to_edit(folder) returned _ }
+  claim before Head.load(_) { lock_to_edit(folder) returned _ }
   claim never uses files except [files.read, lock_to_edit, io.save]
   claim if succeeds {
     last io.save(path, _, durable) returned _ and path == files.labels_path(folder) and durable
@@ -101,7 +99,7 @@ fn Snapshot.load(folder: Path) -> Snapshot {
     return Snapshot { catalog: pending.catalog(), blocks, pending }
   }
 
-  head = load_head(folder)
+  head = Head.load(folder)
   catalog = if read_index(folder, head) is some(encoded) {
     files.decode_catalog(head, encoded)
   } else {
@@ -227,7 +225,8 @@ pub fn edit_blocks<T: Owned, E>(folder: Path, work: fn(edit Transaction) -> T fa
   file_changes.save_by_writer(files.journal_path(folder), (edit out) => {
     snapshot = Snapshot.load(folder)
     space = FreeSpace.around(snapshot.catalog.index.extents()) else fail Damaged.index
-    draft = journal.Draft.new(out.take(), snapshot.catalog.index.end())
+    origin = journal.Origin { index_checksum: Head.load(folder).index_checksum }
+    draft = journal.Draft.new(out.take(), origin, snapshot.catalog.index.end())
     var transaction = Transaction { snapshot, space, draft }
     answer = work(edit transaction)
     transaction.snapshot.catalog.release_aliases()
