@@ -272,12 +272,30 @@ test "labels from an older backup don't give out a number that's in a palette" w
 test "a lost index or file of blocks is reported" with scenarios {
   with_store(() => {
     paint_merged_sample()
-    name = each("index", "blocks")
-    main_host().edit_disk(disk => { _ = disk.files.swap_remove("scan/{name}") })
+    lose_file(each("index", "blocks"))
     for command in ["check", "slice z 0", "blocks", "paint 3 box 0 0 0", "fold"] {
       outcome = run_command("scan {command}")
       expect outcome.exit_code == 3 and outcome.stdout == ""
     }
+  })
+}
+
+test "a store that has lost its labels isn't taken for no store" with scenarios {
+  with_store(() => {
+    paint_merged_sample()
+    lose_file("labels")
+    expect_failure("check", 3, `"scan/labels": no such file or folder`)
+  })
+}
+
+test "a lost file of blocks can still be put back after a paint" with scenarios {
+  with_store(() => {
+    _ = fossil("paint 1 box 0 0 0")
+    backup = back_up()
+    lose_file("blocks")
+    expect_failure("paint 2 box 4 2 1", 3, "the file of blocks is damaged")
+    restore(backup, ["blocks"])
+    expect fossil("check").starts_with("ok")
   })
 }
 
