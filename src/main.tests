@@ -621,6 +621,13 @@ fn expect_all_to_report_damage() {
   for change in Edit.all { expect_to_report_damage(change.arguments, change.input) }
 }
 
+fn expect_block_edits_to_report_damage() {
+  expect_to_report_damage("scan fold --limit 0")  // This one reads no block.
+  for change in Edit.all {
+    if change is not :add | :merge { expect_to_report_damage(change.arguments, change.input) }
+  }
+}
+
 test "no command uses labels and an index from different times" with scenarios {
   with_store(() => {
     backups = back_up_history()
@@ -661,6 +668,49 @@ test "a journal is only used with the files from just before or after its edit" 
     } else {
       expect_all_to_report_damage()
     }
+  })
+}
+
+test "whichever files are lost, no command that needs one goes on" with scenarios {
+  with_store(() => {
+    paint_merged_sample()
+    lost = back_up().keys().filter(_ => each(false, true))
+    if lost.size is 0 | 3 { return }
+    for name in lost { lose_file(name) }
+    if lost == ["blocks"] {
+      expect_block_edits_to_report_damage()
+    } else {
+      expect_all_to_report_damage()
+    }
+  })
+}
+
+test "no edit writes to a file of blocks that's been cut short" with scenarios {
+  with_store(() => {
+    paint_merged_sample()
+    contents = back_up()["blocks"]
+    write_file("scan/blocks", contents[..each(0..contents.size)])
+    expect_block_edits_to_report_damage()
+  })
+}
+
+test "a waiting journal is kept until a lost file of blocks is put back" with scenarios {
+  with_store(() => {
+    leave_paint_in_journal()
+    lose_file("blocks")
+    for change in Edit.all { expect_to_report_damage(change.arguments, change.input) }
+  })
+}
+
+test "a waiting journal replaces lost labels or a lost index" with scenarios {
+  with_store(() => {
+    leave_paint_in_journal()
+    volumes = fossil("volumes")
+    lose_file(each("labels", "index"))
+    expect fossil("volumes") == volumes
+    _ = fossil("fold --limit 0")
+    expect back_up().keys() == ["labels", "index", "blocks"]
+    expect fossil("volumes") == volumes and fossil("check").starts_with("ok")
   })
 }
 
