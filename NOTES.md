@@ -41,4 +41,6 @@
 - Every command checks the labels against the index's checksum, so even `add` and `merge` report a
   damaged index, or labels from an older backup.
 - A journal that's beside labels from neither just before nor just after its edit is reported, and
-  no file is changed. If the labels are damaged, the journal is trusted, and replaces them.
+  no file is changed. If the labels are lost or damaged, the journal is trusted, and replaces them.
+- While the file of blocks is lost or too short, no paint, cut or fold is made, and no journal is
+  applied. The blocks that are still there can be read.

@@ -20,6 +20,13 @@ pub fn index_path(folder: Path) -> Path { "{folder}/index" }
 pub fn blocks_path(folder: Path) -> Path { "{folder}/blocks" }
 pub fn journal_path(folder: Path) -> Path { "{folder}/journal" }
 
+// A store that has lost some of its files is still a store.
+pub fn has_store(folder: Path) -> Bool {
+  [labels_path(folder), index_path(folder), blocks_path(folder), journal_path(folder)].any(
+    path => io.exists(path)
+  )
+}
+
 // This is all that adding and merging labels have to write. A store has no index until its blocks
 // are first edited.
 pub type Head {
@@ -45,7 +52,7 @@ pub fn Head.change_labels<T: Owned, E>(edit self, change: fn(edit Labels) -> T f
   change(edit @labels)
 }
 
-pub type Damaged = labels | index | journal | stray_journal | block(BlockId)
+pub type Damaged = labels | index | journal | stray_journal | blocks | block(BlockId)
 
 pub Damaged is Shown {
   fn text(self) -> LogLine {
@@ -54,6 +61,7 @@ pub Damaged is Shown {
       :index => "the index is damaged"
       :journal => "the journal is damaged"
       :stray_journal => "the journal and the labels are from different times"
+      :blocks => "the file of blocks is damaged"
       :block(id) => "block {id} is damaged"
     }
   }
@@ -90,6 +98,12 @@ pub fn decode_catalog(head: Head, encoded_index: [u8]) -> Catalog {
   head.check_index(encoded_index)
   index = bytes.try_decode<Index>(encoded_index) else fail Damaged.index
   Catalog.of(head.grid, head.labels, index) else fail Damaged.index
+}
+
+// Fails if the file of blocks is lost or cut short. An edit would fill that part with zeros, and
+// the real file would no longer fit the index.
+pub fn check_blocks_reach(folder: Path, end: Size) {
+  if (io.stat(blocks_path(folder))?.size else 0) < end { fail Damaged.blocks }
 }
 
 // Reads a block's bytes, which begin at `start` in the journal or in the file of blocks.

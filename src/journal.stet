@@ -77,7 +77,8 @@ pub fn Journal.open(folder: Path) -> Journal? {
 fn Summary.belongs_in(self, folder: Path) -> Bool {
   origin = @origin else return true
 
-  // Damaged labels don't speak against it, and it will replace them.
+  // Lost or damaged labels don't speak against it, and it will replace them.
+  if not io.exists(files.labels_path(folder)) { return true }
   found = Head.load(folder) catch Damaged { return true }
   found.index_checksum == origin.index_checksum or found.index_checksum == @head.index_checksum
 }
@@ -138,6 +139,9 @@ pub fn apply(folder: Path) {
 
   journal = Journal.open(folder) else return
   index = journal.catalog().index
+
+  // An earlier try may already have cut the file to its new size.
+  files.check_blocks_reach(folder, min(journal.summary.old_end, index.end()))
 
   // This also syncs the folder. The journal's writer may have been killed before it did that, and
   // no block may be overwritten while a power cut could still take the journal away.

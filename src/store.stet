@@ -35,7 +35,7 @@ pub fn create(folder: Path, grid: Grid) {
 }
 
 fn lock_store(folder: Path, is_shared: Bool) -> io.Lock {
-  if not io.exists(files.labels_path(folder)) { fail FolderError.no_store }
+  if not files.has_store(folder) { fail FolderError.no_store }
   io.lock("{folder}/", shared: is_shared)
 }
 
@@ -225,8 +225,11 @@ pub fn edit_blocks<T: Owned, E>(folder: Path, work: fn(edit Transaction) -> T fa
   file_changes.save_by_writer(files.journal_path(folder), (edit out) => {
     snapshot = Snapshot.load(folder)
     space = FreeSpace.around(snapshot.catalog.index.extents()) else fail Damaged.index
+    end = snapshot.catalog.index.end()
+    files.check_blocks_reach(folder, end)
+
     origin = journal.Origin { index_checksum: Head.load(folder).index_checksum }
-    draft = journal.Draft.new(out.take(), origin, snapshot.catalog.index.end())
+    draft = journal.Draft.new(out.take(), origin, end)
     var transaction = Transaction { snapshot, space, draft }
     answer = work(edit transaction)
     transaction.snapshot.catalog.release_aliases()
