@@ -26,5 +26,18 @@ expect_output '1\n2\n'
 expect_exit 0 volumes
 expect_output '0\t64\trock\n1\t0\tskull\n2\t0\tleft jaw\n'
 
+# Every command that prints says so in the same way if it can't.
+expect_exit 0 paint 1 box 0-7 0 0
+for command in volumes blocks check 'slice z 0' 'add claw' fold \
+  'cut 1 snout --through 3,0,0 --toward 1,0,0'
+do
+  code=0
+  "$PROGRAM" scan $command >&- 2> err || code=$?
+  if [ "$code" != 3 ] || ! grep -q '^fossil: "standard output"' err; then
+    echo "$command: with its output closed, it exited with $code: $(cat err)"
+    exit 1
+  fi
+done
+
 printf x >> scan/labels
 expect_exit 3 volumes
