@@ -35,6 +35,8 @@
 - An edit that reached the journal has succeeded. If the disk then fails, it warns and exits with 0,
   reads see the edit, and the next edit finishes applying it.
 - An edit that was killed, or that exited with 3, may have happened, but only as a whole.
+- A command whose output can't be written exits with 3, or quietly with 141 if a pipe was closed. An
+  edit has been made by then.
 - Room that blocks give up is reused by later edits. The file of blocks only shrinks from its end.
 - Damage is reported by the commands that read the damaged part, and nothing repairs it. A slice may
   have printed its earlier rows by then.

@@ -75,6 +75,9 @@ const refused: u8 = 1
 const bad_input: u8 = 2
 const storage_failed: u8 = 3
 
+// Unlike `Console.print`, this fails if the output is lost.
+fn print_line(line: Str) { io.with_stdout(add => add("{line}\n")) }
+
 fn paint_strokes(folder: Path, in_order: [Stroke]) {
   store.edit_blocks(folder, (edit transaction) => paint.paint(edit transaction, in_order))
 }
@@ -82,8 +85,9 @@ fn paint_strokes(folder: Path, in_order: [Stroke]) {
 fn run(folder: Path, command: Command) {
   match command {
     :create(x, y, z, options) => store.create(folder, Grid { x, y, z, block_side: options.block })
-    :add(names) => for label in store.change_labels(folder, (edit labels) => labels.add(names)) {
-      Console.print("{label}")
+    :add(names) => {
+      added = store.change_labels(folder, (edit labels) => labels.add(names))
+      print_line(added.map(label => "{label}").join("\n"))
     }
     :paint(label, shape) => paint_strokes(folder, [Stroke { label, shape }])
     :strokes => paint_strokes(folder, strokes.read(io.stdin()))
@@ -96,12 +100,12 @@ fn run(folder: Path, command: Command) {
         folder,
         (edit transaction) => cut.cut(edit transaction, label, name, plane),
       )
-      Console.print("{piece}")
+      print_line("{piece}")
     }
     :fold(options) => {
       done =
         store.edit_blocks(folder, (edit transaction) => fold.fold(edit transaction, options.limit))
-      Console.print("folded {done.folded.with_noun("block", "blocks")}, {done.left} left")
+      print_line("folded {done.folded.with_noun("block", "blocks")}, {done.left} left")
     }
     :slice(axis, at, window) => {
       layer = Slice { axis, at, columns: window.columns, rows: window.rows }
@@ -111,7 +115,7 @@ fn run(folder: Path, command: Command) {
     :blocks(label) => {
       store.read(folder, snapshot => io.with_stdout(add => reports.blocks(snapshot, label, add)))
     }
-    :check => store.read(folder, snapshot => Console.print(audit.audit(snapshot)))
+    :check => store.read(folder, snapshot => print_line(audit.audit(snapshot)))
   }
 }
 
