@@ -1,0 +1,25 @@
+import system { FakeDisk }
+import tasks
+import ./geometry { Grid }
+import ./labels { rock }
+import ./plane { Direction }
+
+with Fs, Disk, FileInfo, FileControl = FakeDisk.new()
+
+// Just listing this grid's blocks would take 240 MB.
+const side = 10_000
+
+// Cuts the rock of a large grid in 16 MB of memory, and returns the new label's volume.
+fn chip_off(plane: Plane) -> Int {
+  store.create("scan", Grid { x: side, y: side, z: side, block_side: 32 })
+  piece = tasks.isolated(limits: tasks.Limits { memory: 16 << 20 }, () => {
+    store.edit_blocks("scan", (edit transaction) => cut(edit transaction, rock, "chip", plane))
+  })
+
+  store.read_labels("scan").volume(piece)
+}
+
+test "four cubes of rock are cut from a large grid in little memory" {
+  toward = Direction { x: -1, y: -1, z: -1 }
+  expect chip_off(Plane { through: Point { x: 2, y: 0, z: 0 }, toward }) == 4
+}
