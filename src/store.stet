@@ -73,7 +73,8 @@ pub fn read_labels(folder: Path) -> Labels {
 // This replaces one small file. It reads no block, and only takes the index's checksum.
 pub fn change_labels<T: Owned, E>(folder: Path, change: fn(edit Labels) -> T fails E) -> T {
   // It starts from the last commit, and changes the store by one save, which is durable.
-  claim before Head.load(_) { lock_to_edit(folder) returned _ }
+  claim before load_current_head(_) { lock_to_edit(folder) returned _ }
+  claim before Head.change_labels(head, _) { last load_current_head(folder) returned head }
   claim never uses files except [files.read, lock_to_edit, io.save]
   claim if succeeds {
     last io.save(path, _, durable) returned _ and path == files.labels_path(folder) and durable
