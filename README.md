@@ -82,7 +82,8 @@ backup over a store, remove any `journal` that the backup didn't have.
 On a grid of 2048 cubes a side, with 1,000 labels and 200,000 stored blocks, a merge took under
 10 ms, a small paint or a slice about 0.2 s, and a cut or a fold of 140,000 blocks about 10 s, in
 under 200 MB of memory. Memory grows with the number of blocks that are stored or that an edit
-spans, and a cut of rock spans the whole grid.
+spans. A cut of rock spans the box around the side that the plane faces. `strokes` also needs about
+64 bytes for each block that each stroke spans.
 
 ## What's proved
 The proofs are about what a command does with the labels, the index and the blocks that it has

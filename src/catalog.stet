@@ -1,7 +1,7 @@
 // All that a store knows without reading a block. It keeps the labels and the index in step.
 
 import ./block { Block, Tally, cubes_in, share }
-import ./geometry { BlockId, Grid, Point }
+import ./geometry { BlockId, Grid, Point, Region }
 import ./index { Index, Location, is_in, lists }
 import ./labels { Label, Labels, Name, rock, same_numbers }
 import ./scan { Scan, mentions_are_listed, new_block_is_counted, same_meanings_count_alike }
@@ -66,8 +66,9 @@ pub spec fn Catalog.may_have(self, id: BlockId, label: Label) -> Bool {
   }
 }
 
-// Returns the blocks that may have cubes of a label, under its own number or an alias's.
-pub fn Catalog.blocks_of(self, label: Label) -> List<BlockId> {
+// Returns the blocks that may have cubes of a label, under its own number or an alias's. It may
+// leave out those that are outside the region.
+pub fn Catalog.blocks_of(self, label: Label, region: Region) -> List<BlockId> {
   claim if label != rock {
     every stored: Label, id: BlockId {
       if @index.touches(stored, id) and @labels.resolve(stored) == label { result.has(id) }
@@ -87,13 +88,13 @@ pub fn Catalog.blocks_of(self, label: Label) -> List<BlockId> {
   // Rock may be anywhere, since a block that's all rock isn't in the index.
   claim if label == rock {
     every point: Point {
-      if @grid.region().has(point) {
+      if @grid.region().has(point) and region.has(point) {
         any id in result { id == @grid.block_of(point) }
       }
     }
   }
 
-  if label == rock { return @grid.blocks_in(@grid.region()) }
+  if label == rock { return @grid.blocks_in(region) }
   @blocks_mentioning(stored => @labels.resolve(stored) == label)
 }
 

@@ -48,8 +48,9 @@ pub fn cut(edit transaction: Transaction, chosen: Label, name: Name, plane: Plan
 
   transaction.catalog().labels.check_live(chosen)
   grid = transaction.catalog().grid
+  faced = plane.faced_part(grid.region()) else fail Missed { label: chosen }
   plan = Cut { chosen, piece: transaction.add_label(name), plane }
-  ids = transaction.catalog().blocks_of(chosen)
+  ids = transaction.catalog().blocks_of(chosen, faced)
   for at, id in ids {
     invariant every done in ids[..at] {
       every point: Point {
