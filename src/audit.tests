@@ -4,7 +4,7 @@ import system { FakeDisk }
 import ./block { Tally }
 import ./files { Head }
 import ./geometry { Grid }
-import ./index { Location }
+import ./index { Index, Location }
 import ./labels { Labels }
 import ./space { Extent }
 import ./store
@@ -47,11 +47,12 @@ data Forged { palette: List<Tally>, packed: List<u8> }
 
 Forged is Bytes
 
+fn Forged.block(self) -> Block? { bytes.try_decode<Block>(bytes.encode(self)) }
+
 // Returns a block of four cubes, with a bit of `entries` for each.
 fn forged_block(rock_count: u16, skull_count: u16, entries: u8) -> Block {
   palette = [Tally { label: 0, count: rock_count }, Tally { label: 1, count: skull_count }]
-  bytes.try_decode<Block>(bytes.encode(Forged { palette, packed: [entries, 0, 0, 0] }))
-    else panic("it has a block's layout")
+  Forged { palette, packed: [entries, 0, 0, 0] }.block() else panic("it has a block's layout")
 }
 
 fn store_with(block: Block) {
@@ -84,4 +85,33 @@ test "a check finds a wrong volume that has a good checksum" {
 
   io.save("scan/labels", head.encode())
   expect check_store() fails Mismatch.volume(1)
+}
+
+// Makes a store of the cubes 0, 1, 2 and 2, and gives it this block instead, with good checksums.
+fn plant(forged: Forged) {
+  store_with(Block.pack([0, 1, 2, 2]))
+  encoded = bytes.encode(forged)
+  extent = Extent { start: 0, size: encoded.size }
+  var index = Index.new()
+  index.add(0, forged.palette, Location { extent, checksum: files.checksum(encoded) })
+
+  head = Head.load("scan")
+  catalog = Catalog.of(head.grid, head.labels, index) else panic("its numbers are in use")
+  io.save("scan/blocks", encoded)
+  io.save("scan/index", bytes.encode(index))
+  io.save("scan/labels", Head.of(catalog, bytes.encode(index)).encode())
+}
+
+fn palette_of(counts: [Int]) -> List<Tally> {
+  List.filled_by(counts.size, label => Tally { label: u32(label), count: u16(counts[label]) })
+}
+
+test "a check reports an entry that's past the end of its palette" {
+  plant(Forged { palette: palette_of([1, 1, 2]), packed: [0b11_10_01_00, 0, 0, 0, 0] })
+  expect check_store() fails Mismatch.palette(0)
+}
+
+test "a block with too few cubes for its place isn't shown" {
+  plant(Forged { palette: palette_of([1, 1]), packed: [0b10, 0, 0, 0] })
+  expect store.read("scan", snapshot => { _ = snapshot.block(0) }) fails files.Damaged.block(0)
 }
