@@ -115,3 +115,21 @@ test "a block with too few cubes for its place isn't shown" {
   plant(Forged { palette: palette_of([1, 1]), packed: [0b10, 0, 0, 0] })
   expect store.read("scan", snapshot => { _ = snapshot.block(0) }) fails files.Damaged.block(0)
 }
+
+type Count = Int where 0 <= it <= 4
+type Counts = List<Count> where 1 <= it.size <= 3
+type PackedSize = Int where 4 <= it <= 6
+
+test "any block is either right or reported" (drawn: Counts?, entries: u8, size: PackedSize) {
+  counts = drawn else [1, 1, 2]
+  plant(Forged { palette: palette_of(counts), packed: List.filled(size, entries) })
+
+  cubes = [0, 2, 4, 6].map(bit => (entries >> bit) & 3)
+  if counts.sum() != 4 {
+    expect store.read("scan", snapshot => { _ = snapshot.block(0) }) fails files.Damaged.block(0)
+  } else if counts == [1, 1, 2] and cubes.sorted() == [0, 1, 2, 2] and size >= 5 {
+    expect check_store() succeeds
+  } else {
+    expect check_store() fails
+  }
+}

@@ -41,3 +41,11 @@ test "an index that mentions a free number is refused" {
   catalog = after_a_merge()
   expect Catalog.of(catalog.grid, Labels.new(4), catalog.index) is none
 }
+
+test "an index that has a block outside the grid is refused" {
+  catalog = after_a_merge()
+  var index = copy catalog.index
+  index.add(2, Block.uniform(1, 2).palette.first_items(each(0, 1)), somewhere)
+  if index.touches(1, 2) { index.remove(2, []) }
+  expect Catalog.of(catalog.grid, catalog.labels, index) is none
+}

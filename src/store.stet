@@ -111,6 +111,8 @@ fn Snapshot.load(folder: Path) -> Snapshot {
 }
 
 pub fn Snapshot.block(self, id: BlockId) -> Block {
+  claim if succeeds { result.cubes().size == @catalog.grid.block_region(id).cube_count() }
+
   location = @catalog.index.locations.get(id)
     else return Block.uniform(rock, @catalog.grid.block_region(id).cube_count())
 
