@@ -40,7 +40,8 @@ type Census { cubes: Map<Label, Int> = Map(), touched: Map<Label, Set<BlockId>> 
 
 fn Census.add(edit self, id: BlockId, block: Block, cube_count: Int) {
   if block.cube_count() != cube_count { fail Mismatch.palette(id) }
-  for position, count in block.count_entries() {
+  counts = block.count_entries() else fail Mismatch.palette(id)
+  for position, count in counts {
     tally = block.palette[position]
     if count != tally.count or count == 0 { fail Mismatch.palette(id) }
     @cubes.get_or_insert(tally.label, 0) += count

@@ -119,6 +119,11 @@ fn make_palette(cubes: [Label]) -> (List<Tally>, List<u16>) {
 pub fn Block.width(self) -> bit_fields.Width { bit_fields.width_for(@palette.size) }
 pub fn Block.cube_count(self) -> Int { @palette.sum(tally => Int(tally.count)) }
 
+// Whether the palette counts just this many cubes, and there's an entry for each.
+pub fn Block.has_cubes(self, count: Size) -> Bool {
+  @cube_count() == count and @packed.size >= bit_fields.packed_size(count, @width())
+}
+
 // Such a block isn't stored.
 pub fn Block.is_all_rock(self) -> Bool { @palette is [only] and only.label == rock }
 
@@ -170,11 +175,16 @@ pub fn Block.folded(self, labels: Labels) -> Block {
 }
 
 // Counts the entries for each line of the palette, without trusting the counts that it has.
-pub fn Block.count_entries(self) -> List<Int> {
+// Returns none if an entry is past the palette's end.
+pub fn Block.count_entries(self) -> List<Int>? {
   width = @width()
   if width == 0 { return [@cube_count()] }
 
   var counts = List.filled(@palette.size, 0)
-  for position in 0..@cube_count() { counts[bit_fields.get(@packed, width, position)] += 1 }
+  for position in 0..@cube_count() {
+    edit count = counts.get(bit_fields.get(@packed, width, position)) else return none
+    count += 1
+  }
+
   counts
 }

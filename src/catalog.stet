@@ -29,11 +29,13 @@ pub fn Catalog.new(grid: Grid, take labels: Labels) -> Catalog {
   Catalog { grid, labels, index: Index.new() }
 }
 
-// Returns none if the index has a number that the labels don't.
+// Returns none if the index has a number that the labels don't, or a block that the grid doesn't.
 pub fn Catalog.of(grid: Grid, take labels: Labels, take index: Index) -> Catalog? {
   proved require labels.total() == grid.x * grid.y * grid.z
 
-  if index.touched.all((label, _) => labels.is_taken(label)) {
+  block_count = grid.block_count()
+  if index.locations.any((id, _) => id >= block_count) { return none }
+  if index.touched.all((label, ids) => labels.is_taken(label) and ids.all(id => id < block_count)) {
     Catalog { grid, labels, index }
   } else {
     none

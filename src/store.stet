@@ -111,11 +111,18 @@ fn Snapshot.load(folder: Path) -> Snapshot {
 }
 
 pub fn Snapshot.block(self, id: BlockId) -> Block {
-  claim if succeeds { result.cubes().size == @catalog.grid.block_region(id).cube_count() }
+  claim if succeeds {
+    result.cubes().size == @catalog.grid.block_region(id).cube_count()
+  }
 
-  location = @catalog.index.locations.get(id)
-    else return Block.uniform(rock, @catalog.grid.block_region(id).cube_count())
+  cube_count = @catalog.grid.block_region(id).cube_count()
+  location = @catalog.index.locations.get(id) else return Block.uniform(rock, cube_count)
+  stored = @read_stored(id, location)
+  if not stored.has_cubes(cube_count) { fail Damaged.block(id) }
+  stored
+}
 
+fn Snapshot.read_stored(self, id: BlockId, location: Location) -> Block {
   if @pending is some(pending) and pending.summary.starts.get(id) is some(start) {
     return files.read_block(pending.file, start, id, location)
   }
