@@ -194,6 +194,7 @@ pub fn Catalog.release_aliases(edit self) {
 
 pub fn Catalog.add_label(edit self, name: Name) -> Label {
   claim every id: BlockId { not @index.touches(result, id) }
+  claim every label: Label { @labels.resolve(label) == (old @labels).resolve(label) }
   claim every scan: Scan {
     if (old self).describes(scan) { @describes(scan) and not scan.mentions(result) }
   }

@@ -3,9 +3,9 @@
 import ./block { Block }
 import ./catalog { Catalog }
 import ./geometry { BlockId, Point, Region, positions_differ }
-import ./labels { Label, Labels, Name }
+import ./labels { Label, Labels, Name, same_numbers }
 import ./plane { Plane }
-import ./store { Transaction }
+import ./store { Snapshot, Transaction }
 
 // The cubes of `chosen` that the plane faces become `piece`.
 data Cut { chosen: Label, piece: Label, plane: Plane }
@@ -24,10 +24,12 @@ pub fn cut(edit transaction: Transaction, chosen: Label, name: Name, plane: Plan
   claim before Catalog.replace(catalog, id, before, after, _) {
     any Transaction.add_label(_, _) returned piece {
       region = catalog.grid.block_region(id)
-      if before.cubes().size == region.cube_count() {
-        is_cut(after, before, catalog.labels, region, Cut { chosen, piece, plane })
-      }
+      is_cut(after, before, catalog.labels, region, Cut { chosen, piece, plane })
     }
+  }
+
+  claim if succeeds {
+    leaves_none_uncut(start, Cut { chosen, piece: result, plane })
   }
 
   claim if succeeds {
@@ -50,8 +52,12 @@ pub fn cut(edit transaction: Transaction, chosen: Label, name: Name, plane: Plan
   grid = transaction.catalog().grid
   faced = plane.faced_part(grid.region()) else fail Missed { label: chosen }
   plan = Cut { chosen, piece: transaction.add_label(name), plane }
+  spec with_piece = transaction.catalog().labels
+  prove every label: Label { with_piece.resolve(label) == start.labels.resolve(label) }
   ids = transaction.catalog().blocks_of(chosen, faced)
   for at, id in ids {
+    invariant leaves_none_uncut(start, plan)
+    invariant same_numbers(transaction.catalog().labels, with_piece)
     invariant every done in ids[..at] {
       every point: Point {
         if grid.region().has(point) and done == grid.block_of(point) and plane.faces(point) {
@@ -68,6 +74,15 @@ pub fn cut(edit transaction: Transaction, chosen: Label, name: Name, plane: Plan
   after = transaction.catalog().labels
   if after.volume(chosen) == 0 or after.volume(plan.piece) == 0 { fail Missed { label: chosen } }
   plan.piece
+}
+
+// A block that's been read is only left as it was if it has nothing to cut.
+spec fn leaves_none_uncut(start: Catalog, plan: Cut) -> Bool {
+  after Snapshot.block(_, id) returned found {
+    store.was_replaced(id)
+      or (id < start.grid.block_count()
+        and is_cut(found, found, start.labels, start.grid.block_region(id), plan))
+  }
 }
 
 fn cut_block(block: Block, labels: Labels, region: Region, plan: Cut) -> Block {

@@ -3,7 +3,7 @@
 import ./catalog { Catalog }
 import ./geometry { BlockId }
 import ./labels { Label, same_numbers }
-import ./store { Transaction }
+import ./store { Snapshot, Transaction }
 
 pub data Progress { folded: Size, left: Size }
 
@@ -14,6 +14,14 @@ pub fn fold(edit transaction: Transaction, max_blocks: Size?) -> Progress {
   claim before Catalog.replace(_, _, before, after, _) {
     after.cubes().size == before.cubes().size
       and every i, cube in after.cubes() { cube == start.labels.resolve(before.cubes()[i]) }
+  }
+
+  // A block that's read is only left as it was if it mentions no alias.
+  claim if succeeds {
+    after Snapshot.block(_, id) returned found {
+      store.was_replaced(id)
+        or every tally in found.palette { not start.labels.is_alias(tally.label) }
+    }
   }
 
   // If it says that none is left, it has rewritten every block that mentions an alias.

@@ -3,9 +3,9 @@
 import ./block { Block }
 import ./catalog { Catalog }
 import ./geometry { BlockId, Grid, OutsideGrid, Point, Region, max_side, positions_differ }
-import ./labels { Label, Labels }
+import ./labels { Label, Labels, same_numbers }
 import ./shapes { Shape }
-import ./store { Transaction }
+import ./store { Snapshot, Transaction }
 
 pub data Stroke { label: Label, shape: Shape }
 
@@ -15,11 +15,10 @@ pub fn paint(edit transaction: Transaction, strokes: [Stroke]) {
 
   // Each block that changes is as if all of the strokes had been painted on it.
   claim before Catalog.replace(catalog, id, before, after, _) {
-    region = catalog.grid.block_region(id)
-    if before.cubes().size == region.cube_count() {
-      is_painted(after.cubes(), before, catalog.labels, region, strokes)
-    }
+    is_painted(after.cubes(), before, catalog.labels, catalog.grid.block_region(id), strokes)
   }
+
+  claim if succeeds { leaves_none_unpainted(start, strokes) }
 
   // No block is skipped in which a cube would change.
   claim if succeeds {
@@ -38,6 +37,8 @@ pub fn paint(edit transaction: Transaction, strokes: [Stroke]) {
 
   by_block = group_by_block(strokes, grid)
   for id, reaching in by_block {
+    invariant leaves_none_unpainted(start, strokes)
+    invariant same_numbers(transaction.catalog().labels, start.labels)
     invariant every done, _ in by_block { _rest.has(done) or store.was_rewritten(done) }
 
     region = grid.block_region(id)
@@ -48,6 +49,15 @@ pub fn paint(edit transaction: Transaction, strokes: [Stroke]) {
     }
 
     transaction.rewrite(id, (block, labels) => paint_block(block, labels, region, reaching))
+  }
+}
+
+// A block that's been read is only left as it was if the strokes wouldn't change it.
+spec fn leaves_none_unpainted(start: Catalog, strokes: [Stroke]) -> Bool {
+  after Snapshot.block(_, id) returned found {
+    store.was_replaced(id)
+      or (id < start.grid.block_count()
+        and is_painted(found.cubes(), found, start.labels, start.grid.block_region(id), strokes))
   }
 }
 

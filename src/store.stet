@@ -211,6 +211,11 @@ pub spec fn was_rewritten(id: Int) -> Bool {
   any Transaction.rewrite(_, rewritten, _) returned _ { rewritten == id }
 }
 
+// Whether `rewrite` found that a block had to change.
+pub spec fn was_replaced(id: Int) -> Bool {
+  any Catalog.replace(_, replaced, _, _, _) returned _ { replaced == id }
+}
+
 // Makes all of the edit or none of it. If `work` fails, the store is as it was.
 pub fn edit_blocks<T: Owned, E>(folder: Path, work: fn(edit Transaction) -> T fails E) -> T {
   // It starts from the last commit, and changes the store only by way of the journal.
