@@ -97,6 +97,9 @@ pub fn Journal.catalog(self) -> Catalog {
 
 // Copies a committed edit into the store's files, if there is one. The caller holds the lock.
 pub fn apply(folder: Path) {
+  // If it succeeds, no journal is left for the next edit to overwrite.
+  claim if succeeds { Journal.open(folder) returned none or io.remove returned _ }
+
   // The journal stays until the blocks are synced, and the index and the labels are saved.
   claim before io.remove(_, _) {
     io.File.sync returned _ and io.save.calls.size == 2 and io.save never failed
@@ -130,9 +133,13 @@ pub fn apply(folder: Path) {
   claim before io.File.write_at(_, _, _) { io.File.sync never called }
   claim before io.File.resize(_, _) { io.File.sync never called }
 
-  // Once a block has been written, the file isn't cut short of any block.
+  // The file may go back to its old size before a block is written. Otherwise, it's never cut short
+  // of any block.
   claim before io.File.resize(_, size) {
-    io.File.write_at never called
+    (io.File.write_at never called
+        and any Journal.open(_) returned opened {
+          opened is some(pending) and size == pending.summary.old_end
+        })
       or (last Journal.catalog(_) returned catalog
         and every _, location in catalog.index.locations { location.extent.end() <= size })
   }

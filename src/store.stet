@@ -80,6 +80,12 @@ pub fn change_labels<T: Owned, E>(folder: Path, change: fn(edit Labels) -> T fai
     last io.save(path, _, durable) returned _ and path == files.labels_path(folder) and durable
   }
 
+  // What it saves is what `change` made.
+  claim if succeeds {
+    last io.save(_, saved, _) returned _
+      and any Head.change_labels(changed, _) returned _ { saved == changed.encode() }
+  }
+
   _lock = lock_to_edit(folder)
   var head = load_current_head(folder)
   answer = head.change_labels(change)
@@ -113,6 +119,15 @@ fn Snapshot.load(folder: Path) -> Snapshot {
 pub fn Snapshot.block(self, id: BlockId) -> Block {
   claim if succeeds {
     result.cubes().size == @catalog.grid.block_region(id).cube_count()
+  }
+
+  // It's rock if the index doesn't have it, and otherwise was read with the index's checksum.
+  claim if succeeds {
+    if @catalog.index.locations.get(id) is some(listed) {
+      files.read_block(location: listed) returned result
+    } else {
+      result.is_all_rock()
+    }
   }
 
   cube_count = @catalog.grid.block_region(id).cube_count()
