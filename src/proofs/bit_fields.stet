@@ -99,7 +99,7 @@ proof fn reads_back(packed: [u8], numbers: [u16], width: Width, i: Size) {
   word = packed.load_le32(start / 8)
   found = u16.wrap((word >> (start % 8)) & ((u32(1) << width) - 1))
   prove every k in 0..64 { has_bit(u64(found), k) == has_bit(u64(numbers[i]), k) } by {
-    bit_of_join(0, numbers[i], 0, width, k)
+    bit_of_join(0, numbers[i], 0, width, k)  // The number has no bits past its width.
     if k < width {
       bit_of_load(packed, start / 8, start % 8 + k)
       number_is_in_stream(numbers, width, i, k)

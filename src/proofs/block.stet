@@ -22,6 +22,8 @@ proof fn share_below(palette: [Tally], cubes: [Label], labels: Labels, label: La
   if end > 0 {
     share_below(palette, cubes, labels, label, end - 1)
     last = u32(end - 1)
+
+    // The palette's share gains the last number's count, if that stands for the label.
     prove palette.sum(tally => if tally.label < end and labels.resolve(tally.label) == label {
       Int(tally.count)
     } else {
