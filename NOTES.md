@@ -10,6 +10,14 @@
 - It doesn't say what a partly restored backup should do. A file of labels from before a merge or an
   `add` can't be told from the current one if no block has changed since, so the store then reads as
   it was at that time. Noticing that would make each merge write a second file.
+- It doesn't say how instant a merge has to be. Here it reads no block, but takes the index's
+  checksum, which adds about 10 ms for each million stored blocks. Avoiding that would need a new
+  format for the index.
+- It doesn't limit the size of one edit. Here none is refused, so one that spans more blocks than
+  memory can list is ended by the system, and leaves the store as it was. A limit would refuse a
+  mistyped range at once, but also a large edit on a large machine.
+- It doesn't say whether a damaged store can be salvaged. Here a damaged block can't even be painted
+  over, since its old cubes have to be taken from the volumes. A command could drop it and recount.
 
 ## Rules that must always hold
 1. Each label's volume is its exact number of cubes, after any edit or kill.

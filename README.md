@@ -96,38 +96,41 @@ is only tested. They also don't say that a valid paint, cut or fold is accepted.
   are saved add up to the grid's cubes.
 - **Blocks.** Each cube reads back with the label that it was packed with, at every width. Every
   block that an edit stores has a palette that counts its entries exactly. Each cube of the grid is
-  in just one block, at a position of its own.
+  in just one block, at a position of its own. A block that's read is rock if the index doesn't have
+  it, and otherwise comes from a read that's given the index's checksum for it.
 - **The index.** If it lists each stored block under just the numbers in its palette, it still does
   after a block is replaced. No edit commits an index in which two blocks share a byte.
 - **Merges.** A merge gives the source's cubes and volume to the target, and changes no other
   label's. An alias always leads straight to a live label.
-- **Cuts.** In each block that a cut changes, just the chosen label's cubes that the plane faces get
+- **Cuts.** In each block that a cut reads, just the chosen label's cubes that the plane faces get
   the new label, including those that are stored under an alias. It skips no block that the index
   lists for the label or its aliases and that the plane faces any of. For rock, that's every block
   that the plane faces any of. Refusing a cut that leaves one side empty is only tested.
-- **Painting.** In each block that's changed, a cube gets the label of the last stroke that has it,
+- **Painting.** In each block that's read, a cube gets the label of the last stroke that has it,
   or else keeps its own. No block is skipped in which a cube would change. The test of whether a box
   or a ball has a cube is shared with the claim, and is only tested.
 - **Folding** leaves every cube of a block with the label that it had, and so every volume too. A
-  fold that says that none is left has rewritten each block that the index lists for an alias.
+  fold that says that none is left has read each block that the index lists for an alias, and left
+  no alias in it.
 - **Label numbers.** A new label gets the lowest free number. If no palette mentions a free number,
   that's still so after each of the changes under Volumes.
 - **Files.** Reading a store changes no file. An edit of blocks changes the store only by way of the
   journal, and counts as done just when the journal has been saved durably. The journal isn't
   removed until each of its blocks has been written where its index says, the file of blocks has
-  been synced, and its index and labels have been saved under their own names. That the journal
-  holds the edit's own index and labels, and that an `add` or a merge saves the labels that it
-  changed, are only tested.
-
-The claims on cuts and painting suppose that a block which was read has as many cubes as its place
-in the grid.
+  been synced, and its index and labels have been saved under their own names. No edit starts until a
+  waiting journal has been applied. An `add` or a merge saves the labels that it changed. That the
+  journal holds the edit's own index and labels, and the right size for the file of blocks, is only
+  tested. So is that a command holds its lock to the end.
 
 ## What's checked as it runs
 - Whatever is read has to match its checksum, and the volumes have to add up to the grid's cubes.
-- An index that mentions a free number is reported as damaged. So is one whose blocks overlap, by
-  `check` and by each paint, cut or fold. The proof that blocks share no bytes starts from there.
+- An index that mentions a free number or a block outside the grid is reported as damaged. So is one
+  whose blocks overlap, by `check` and by each paint, cut or fold. The proof that blocks share no
+  bytes starts from there.
+- A block that's read has to have as many cubes as its place in the grid.
 - A block is only replaced by one with as many cubes, whose numbers are all in use.
-- Only `check` counts the entries of blocks that it reads. The other commands trust the checksum.
+- Only `check` counts the entries of blocks that it reads. The other commands trust the checksum, so
+  a block that was forged along with its checksum can mislead them, or stop them with exit code 101.
 
 ## What's only tested
 - Reading commands and strokes, and all that's printed, including slices and `check`.
@@ -138,6 +141,8 @@ in the grid.
   beside a second command. That includes `strokes` and a cut of rock. Some are also tried as a
   store's first edit, or on top of a journal that's still waiting. test/kill.py kills the built
   program too.
-- Tests of damage flip bits, truncate and remove files, mix in older ones, and forge checksums.
+- Tests of damage flip bits, truncate and remove files, and forge checksums. They run each command
+  with the labels, the index or a journal from another time.
+- A small cut of rock takes little memory on a large grid.
 - The files of a store that the first version wrote still read the same, which pins the order of
   cubes and bits.
