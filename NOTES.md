@@ -9,7 +9,8 @@
   0, and every cube starts as rock. Feather traces and bones are labels that the user names.
 - It doesn't say what a partly restored backup should do. A file of labels from before a merge or an
   `add` can't be told from the current one if no block has changed since, so the store then reads as
-  it was at that time. Noticing that would make each merge write a second file.
+  it was at that time. Noticing that would make each merge write a second file. The same goes for
+  an old journal that comes back before any block has changed again, or along with its own labels.
 - It doesn't say how instant a merge has to be. Here it reads no block, but takes the index's
   checksum, which adds about 10 ms for each million stored blocks. Avoiding that would need a new
   format for the index.
