@@ -70,6 +70,19 @@ pub fn Span.overlap(self, other: Span) -> Span? {
 // A box of cubes.
 pub data Region { x: Span, y: Span, z: Span }
 
+pub Region is Shown {
+  fn text(self) -> Text { "{@x},{@y},{@z}" }
+}
+
+pub Region is FromText {
+  misfit = "must be three coordinates or ranges, such as 0-9,4,3-5"
+
+  fn read(text: Str) -> Region? {
+    [x, y, z] = text.split(',').list() else return none
+    Region { x: try Span.read(x), y: try Span.read(y), z: try Span.read(z) }
+  }
+}
+
 pub fn Region.cube_count(self) -> Int { @x.length() * @y.length() * @z.length() }
 
 pub fn Region.has(self, point: Point) -> Bool {
@@ -238,4 +251,13 @@ fn Grid.steps_over(self, span: Span) -> Span {
   }
 
   Span { first: span.first / @block_side, last: span.last / @block_side }
+}
+
+// Divides a span where one block ends and the next begins.
+pub fn Grid.divide(self, span: Span) -> List<Span> {
+  steps = @steps_over(span)
+  List.filled_by(steps.length(), i => {
+    start = (steps.first + i) * @block_side
+    Span { first: max(start, span.first), last: min(start + @block_side - 1, span.last) }
+  })
 }

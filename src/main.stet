@@ -6,10 +6,12 @@ import cli
 import io
 import ./audit
 import ./cut
+import ./exports
 import ./files
 import ./fold
-import ./geometry { BlockSide, Coordinate, Grid, OutsideGrid, Point, Side, Span }
+import ./geometry { BlockSide, Coordinate, Grid, OutsideGrid, Point, Region, Side, Span }
 import ./labels { Label, LabelError, Name }
+import ./nrrd { Encoding }
 import ./paint { Stroke }
 import ./plane { Direction, Plane }
 import ./reports
@@ -22,6 +24,7 @@ import ./strokes
 claim never uses files except [
   files.read,
   io.lock,
+  exports.save,
   store.create,
   store.change_labels,
   store.edit_blocks,
@@ -44,6 +47,7 @@ type Command =
   | volumes  // print each label's number, volume and name
   | blocks(label: Label?)  // print the palettes of all stored blocks, or a label's
   | check  // count every cube, and compare with the volumes and the index
+  | export(file: cli.FileOrDash, Export)  // write the grid as an NRRD file, or print it for -
 
 data Create {
   block: BlockSide = 32,  // the cubes along each edge of a block
@@ -63,6 +67,11 @@ data Window {
   rows: Span?,     // print just these rows
 }
 
+data Export {
+  box: Region?,                // write just this box, as in 0-99,0-49,7
+  encoding: Encoding = :gzip,  // how the cubes are written
+}
+
 type Names = List<Name> where it.size > 0
 
 Options is cli.Cli { store as "STORE", command as "COMMAND" }
@@ -70,6 +79,7 @@ Create is cli.Cli { block as "--block SIDE" }
 Cut is cli.Cli { through as "--through X,Y,Z", toward as "--toward X,Y,Z" }
 Fold is cli.Cli { limit as "--limit BLOCKS" }
 Window is cli.Cli { columns as "--columns RANGE", rows as "--rows RANGE" }
+Export is cli.Cli { box as "--box X,Y,Z", encoding as "--encoding" }
 
 const refused: u8 = 1
 const bad_input: u8 = 2
@@ -116,6 +126,7 @@ fn run(folder: Path, command: Command) {
       store.read(folder, snapshot => io.with_stdout(add => reports.blocks(snapshot, label, add)))
     }
     :check => store.read(folder, snapshot => print_line(audit.audit(snapshot)))
+    :export(file, options) => exports.save(folder, file.path(), options.box, options.encoding)
   }
 }
 
@@ -125,6 +136,7 @@ fn main() -> u8 {
     return io.report(
       match e {
         LabelError(_) | store.FolderError(_) | OutsideGrid(_) | cut.Missed(_) => refused
+        exports.InStore(_) => refused
         strokes.BadLine(_) => bad_input
         files.Damaged(_) | audit.Mismatch(_) | io.Error(_) => storage_failed
       },

@@ -1,11 +1,13 @@
 // These tests run the real main on a simulated machine, with a store in the folder `scan`.
 import codec
 import file_details
+import gzip
 import ./model { Cube, Model, Step, View }
 import server/scenarios {
   CommandResult, check_all_or_nothing, check_concurrent, main_host, read_file, read_file_bytes,
   run_command, write_file,
 }
+import system
 
 // Runs a command that has to succeed, and returns what it printed.
 fn fossil(command: Str, input: Str = "") -> Text {
@@ -207,6 +209,90 @@ test "one bad stroke stops them all" with scenarios {
     expect_failure("strokes", 2, message, input: "1 box 0 0 0\n{bad}\n")
     expect_failure("strokes", 1, "there's no label 9", input: "1 box 0 0 0\n9 box 1 1 1\n")
     expect fossil("blocks") == ""
+  })
+}
+
+fn contents_of(path: Str) -> List<u8> { read_file_bytes(path) else panic("there's no {path}") }
+
+// Exports to a file, and returns its header and its data.
+fn exported(options: Str) -> (Text, List<u8>) {
+  expect fossil("export out.nrrd {options}") == ""
+  contents = contents_of("out.nrrd")
+  (header, some(cubes)) = contents.cut_bytes("\n\n") else panic("there's no blank line")
+  (header.utf8_lossy(), copy cubes)
+}
+
+test "an export has the live labels, in each encoding" with scenarios {
+  with_store(() => {
+    paint_merged_sample()
+    header = "NRRD0004\ntype: uint8\ndimension: 3\nsizes: 3 2 1\nendian: little\nencoding: gzip\n"
+      + "Segment0_LabelValue:=1\nSegment0_Name:=skull\n"
+      + "Segment1_LabelValue:=3\nSegment1_Name:=feather"
+    cubes: List<u8> = [1, 3, 1, 0, 1, 1]
+
+    expect fossil("export - --box 2-4,1-2,0 --encoding text")
+      == header.replace("gzip", "text") + "\n\n1 3 1\n0 1 1\n"
+    expect exported("--box 2-4,1-2,0 --encoding raw") == (header.replace("gzip", "raw"), cubes)
+    (found, compressed) = exported("--box 2-4,1-2,0")
+    expect found == header and gzip.decompress(compressed) == cubes
+  })
+}
+
+test "an export's type goes by its highest live label, used or not" with scenarios {
+  with_store(() => {
+    _ = fossil("add{" bone".repeat(253)}")
+    _ = fossil("paint 255 box 0 0 0")
+    (wide, pairs) = exported("--box 0-1,0,0 --encoding raw")
+    expect wide.contains("type: uint16\n") and pairs == [255, 0, 0, 0]
+
+    _ = fossil("paint 256 box 1 0 0")
+    _ = fossil("merge 256 2")
+    (narrow, singles) = exported("--box 0-1,0,0 --encoding raw")
+    expect narrow.contains("type: uint8\n") and singles == [255, 2]
+  })
+}
+
+test "an export that's refused, or that meets damage, leaves its file alone" with scenarios {
+  with_store(() => {
+    paint_merged_sample()
+    write_file("out.nrrd", "old")
+    outside = "that's outside the grid, which has x 0-4, y 0-2 and z 0-1"
+    for box in ["0-5,0,0", "0,3,0", "0,0,1-2"] {
+      expect_failure("export out.nrrd --box {box}", 1, outside)
+    }
+
+    for options in ["--box 0,0", "--box 1-0,0,0", "--encoding hex"] {
+      expect run_command("scan export out.nrrd {options}").exit_code == 2
+    }
+
+    expect_failure("export lost/out.nrrd", 3, `"lost/out.nrrd": no such file or folder`)
+    damage("scan/blocks", 0, 0)
+    expect_failure("export out.nrrd", 3, "block 0 is damaged")
+    expect read_file("out.nrrd") == "old"
+  })
+}
+
+test "an export stays out of the store's folder, even through a link" with scenarios {
+  with_store(() => {
+    before = back_up()
+    target = each("scan/labels", "scan/journal", "scan/../scan/out.nrrd", "scan")
+    main_host().run_function(() => {
+      file_details.make_symlink(system.any_path(target), "link") catch e { panic("{e}") }
+    })
+
+    for file in [target, "link"] {
+      expect_failure("export {file}", 1, "an export can't go in the store's folder")
+    }
+
+    expect back_up() == before and fossil("export scan.nrrd") == ""
+  })
+}
+
+test "an export replaces its file whole or not at all" with scenarios {
+  with_store(() => {
+    paint_merged_sample()
+    write_file("out.nrrd", "old")
+    check_all_or_nothing("scan export out.nrrd")
   })
 }
 
@@ -422,8 +508,8 @@ fn expect_same_blocks(expected: Model, label: model.Number) {
   expect outcome.exit_code == if expected.labels.has(label) { 0 } else { 1 }
 }
 
-// After each step, the test looks at one more slice, and at the blocks of one label.
-data Turn { step: Step, view: View, label: model.Number }
+// After each step, the test looks at one more slice and export, and at the blocks of one label.
+data Turn { step: Step, view: View, box: model.Corners, label: model.Number }
 type Turns = List<Turn> where it.size <= 24
 
 // These leave labels that share blocks, one of them merged, so that the generated steps have
@@ -452,8 +538,9 @@ fn compare_with_model(grid: model.Grid, turns: [Turn]) {
       take_step(edit expected, turn.step)
       expect_same_as(expected)
       expect_same_blocks(expected, turn.label)
-      (command, printed) = expected.slice(turn.view)
-      expect fossil(command) == printed
+      for (command, printed) in [expected.slice(turn.view), expected.export(turn.box)] {
+        expect fossil(command) == printed
+      }
     }
   })
 }
@@ -544,7 +631,15 @@ test "damage is never shown, nor built on" (position: u16, bit: u8?) with scenar
   set_time_limit(120s)
   with_store(() => {
     leave_paint_in_journal()
-    reads = ["volumes", "slice z 0", "slice x 4", "blocks", "blocks 1", "check"]
+    reads = [
+      "volumes",
+      "slice z 0",
+      "slice x 4",
+      "blocks",
+      "blocks 1",
+      "check",
+      "export - --encoding text",
+    ]
     answers = reads.map(command => fossil(command))
     damage("scan/{each("labels", "index", "blocks", "journal")}", position, bit)
 
@@ -617,6 +712,7 @@ fn expect_to_report_damage(arguments: Str, input: Str = "") {
 }
 
 fn expect_all_to_report_damage() {
+  expect_to_report_damage("scan export -")
   for arguments in whole_state { expect_to_report_damage(arguments) }
   for change in Edit.all { expect_to_report_damage(change.arguments, change.input) }
 }
@@ -718,6 +814,7 @@ test "two commands at once act as if one ran after the other" with scenarios {
   set_time_limit(120s)
   commands = Edit.all.map(change => (change.arguments, change.input))
     + [("scan slice z 0", ""), ("scan volumes", ""), ("scan check", "")]
+    + [("scan export - --encoding text", "")]
   with_store(() => {
     paint_merged_sample()
     (first, first_input) = each(commands)

@@ -26,6 +26,8 @@ pub type Step =
 pub type Axis = x | y | z
 pub data View { axis: Axis, at: Place, columns: (Place, Place)?, rows: (Place, Place)? }
 
+pub data Corners { x: (Place, Place), y: (Place, Place), z: (Place, Place) }
+
 data Range { low: Int, high: Int }
 
 fn range(a: Place, b: Place, side: Side) -> Range {
@@ -33,6 +35,7 @@ fn range(a: Place, b: Place, side: Side) -> Range {
 }
 
 fn Range.has(self, at: Int) -> Bool { @low <= at <= @high }
+fn Range.length(self) -> Int { @high - @low + 1 }
 fn Range.text(self) -> Text { "{@low}-{@high}" }
 
 pub data Cube { x: Int, y: Int, z: Int, label: Int }
@@ -228,4 +231,25 @@ pub fn Model.slice(self, view: View) -> (Text, Text) {
 pub fn Model.blocks(self) -> List<List<Cube>> {
   side = @grid.block_side
   @cubes.group_by(cube => (cube.z / side, cube.y / side, cube.x / side)).values()
+}
+
+fn Grid.ranges(self, box: Corners) -> (Range, Range, Range) {
+  (range(box.x.0, box.x.1, @x), range(box.y.0, box.y.1, @y), range(box.z.0, box.z.1, @z))
+}
+
+// Returns a command that prints an export, and what it prints.
+pub fn Model.export(self, box: Corners) -> (Text, Text) {
+  (x, y, z) = @grid.ranges(box)
+  var printed = "NRRD0004\ntype: uint8\ndimension: 3\n"
+  printed.add("sizes: {x.length()} {y.length()} {z.length()}\nendian: little\nencoding: text\n")
+  for i, label in @labels.sorted()[1..] {
+    printed.add("Segment{i}_LabelValue:={label}\nSegment{i}_Name:=part\n")
+  }
+
+  printed.add("\n")
+  for cube in @cubes.filter(c => x.has(c.x) and y.has(c.y) and z.has(c.z)) {
+    printed.add("{cube.label}{if cube.x == x.high { "\n" } else { " " }}")
+  }
+
+  ("export - --box {x.text()},{y.text()},{z.text()} --encoding text", printed)
 }

@@ -146,11 +146,22 @@ fn Snapshot.read_stored(self, id: BlockId, location: Location) -> Block {
   files.read_block(file, location.extent.start, id, location)
 }
 
+// No edit starts until this is dropped.
+pub type Reading { lock: io.Lock, pub readonly snapshot: Snapshot }
+
+// This is for a caller that writes a file of its own as it reads, which `read` doesn't allow.
+pub fn start_reading(folder: Path) -> Reading {
+  claim never uses files except [files.read, io.lock]
+
+  lock = lock_store(folder, is_shared: true)
+  Reading { lock, snapshot: Snapshot.load(folder) }
+}
+
 pub fn read<E>(folder: Path, look: fn(Snapshot) fails E) {
   claim never uses files except [files.read, io.lock]
 
-  _lock = lock_store(folder, is_shared: true)
-  look(Snapshot.load(folder))
+  reading = start_reading(folder)
+  look(reading.snapshot)
 }
 
 // An edit under way. Its blocks go straight into a draft of the journal, and aren't kept in memory.

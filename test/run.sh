@@ -28,7 +28,7 @@ expect_output '0\t64\trock\n1\t0\tskull\n2\t0\tleft jaw\n'
 
 # Every command that prints says so in the same way if it can't.
 expect_exit 0 paint 1 box 0-7 0 0
-for command in volumes blocks check 'slice z 0' 'add claw' fold \
+for command in volumes blocks check 'slice z 0' 'add claw' fold 'export -' \
   'cut 1 snout --through 3,0,0 --toward 1,0,0'
 do
   code=0
