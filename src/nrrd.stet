@@ -38,6 +38,11 @@ pub type Malformed =
   | data_file
   | bad_name(key: Text)
   | two_names(Value)
+  | not_integer
+  | out_of_range(ValueType)
+  | too_few
+  | too_many
+  | broken_gzip
 
 pub Malformed is Shown {
   fn text(self) -> LogLine {
@@ -51,6 +56,11 @@ pub Malformed is Shown {
       :data_file => "a separate data file isn't supported"
       :bad_name(key) => "the header's {key} is blank, isn't UTF-8 or has control characters"
       :two_names(value) => "value {value} has two names"
+      :not_integer => "the data has a word that isn't an integer"
+      :out_of_range(value_type) => "a value is negative, or too large for {value_type.name}"
+      :too_few => "the data has too few values for its sizes"
+      :too_many => "the data has too many values for its sizes"
+      :broken_gzip => "the gzip data is broken"
     }
   }
 }
@@ -202,7 +212,7 @@ fn Lines.segment_names(self, value_type: ValueType) -> Map<Value, Name> {
   by_value
 }
 
-fn ValueType.parse(self, word: [u8]) -> Value? {
+pub fn ValueType.parse(self, word: [u8]) -> Value? {
   number = try word.to_int()
   if 0 <= number <= @largest { u32(number) } else { none }
 }
