@@ -201,3 +201,14 @@ pub fn Catalog.add_label(edit self, name: Name) -> Label {
 
   @labels.add([name])[0]
 }
+
+// Adding many labels one at a time would search the table again for each.
+pub fn Catalog.add_labels(edit self, names: [Name]) -> List<Label> {
+  claim every scan: Scan {
+    if (old self).describes(scan) {
+      @describes(scan) and every label in result { not scan.mentions(label) }
+    }
+  }
+
+  @labels.add(names)
+}

@@ -68,6 +68,16 @@ pub fn Labels.volume(self, label: Int) -> Volume {
   if @slots.get(label) is some(:live(_, volume)) { volume } else { 0 }
 }
 
+// Returns the name of each live label but rock, by rising number.
+pub fn Labels.names(self) -> Map<Label, Name> {
+  var names = Map<Label, Name>()
+  for number, slot in @slots {
+    if number != rock and slot is :live(name, _) { names[u32(number)] = name }
+  }
+
+  names
+}
+
 // Returns the label that a cube has, given the number that its block holds for it.
 pub fn Labels.resolve(self, stored: Label) -> Label {
   claim if @is_taken(stored) { @is_live(result) }

@@ -87,11 +87,9 @@ pub fn header_text(labels: Labels, box: Region, encoding: Encoding) -> Text {
     """
 
   var segment = 0
-  for label, slot in labels.slots {
-    if label != rock and slot is :live(name, _) {
-      text.add("Segment{segment}_LabelValue:={label}\nSegment{segment}_Name:={name}\n")
-      segment += 1
-    }
+  for label, name in labels.names() {
+    text.add("Segment{segment}_LabelValue:={label}\nSegment{segment}_Name:={name}\n")
+    segment += 1
   }
 
   text + "\n"

@@ -174,6 +174,10 @@ pub type Transaction { snapshot: Snapshot, space: FreeSpace, draft: journal.Draf
 pub fn Transaction.catalog(self) -> read Catalog { @snapshot.catalog }
 pub fn Transaction.add_label(edit self, name: Name) -> Label { @snapshot.catalog.add_label(name) }
 
+pub fn Transaction.add_labels(edit self, names: [Name]) -> List<Label> {
+  @snapshot.catalog.add_labels(names)
+}
+
 // Replaces a block with what `change` makes of it. A transaction can do that once for each block.
 pub fn Transaction.rewrite(edit self, id: BlockId, change: pure fn(Block, Labels) -> Block) {
   require not @draft.starts.has(id)
