@@ -10,7 +10,9 @@ import ./exports
 import ./files
 import ./fold
 import ./geometry { BlockSide, Coordinate, Grid, OutsideGrid, Point, Region, Side, Span }
+import ./imports
 import ./labels { Label, LabelError, Name }
+import ./matching
 import ./nrrd { Encoding }
 import ./paint { Stroke }
 import ./plane { Direction, Plane }
@@ -48,6 +50,7 @@ type Command =
   | blocks(label: Label?)  // print the palettes of all stored blocks, or a label's
   | check  // count every cube, and compare with the volumes and the index
   | export(file: cli.FileOrDash, Export)  // write the grid as an NRRD file, or print it for -
+  | import(file: cli.File, Import)  // put in an NRRD file's grid, and print each value's label
 
 data Create {
   block: BlockSide = 32,  // the cubes along each edge of a block
@@ -72,6 +75,11 @@ data Export {
   encoding: Encoding = :gzip,  // how the cubes are written
 }
 
+data Import {
+  at: Point = Point { x: 0, y: 0, z: 0 },  // where the file's first cube goes
+  overlay: Bool,                           // leave a cube alone if its value is 0
+}
+
 type Names = List<Name> where it.size > 0
 
 Options is cli.Cli { store as "STORE", command as "COMMAND" }
@@ -80,6 +88,7 @@ Cut is cli.Cli { through as "--through X,Y,Z", toward as "--toward X,Y,Z" }
 Fold is cli.Cli { limit as "--limit BLOCKS" }
 Window is cli.Cli { columns as "--columns RANGE", rows as "--rows RANGE" }
 Export is cli.Cli { box as "--box X,Y,Z", encoding as "--encoding" }
+Import is cli.Cli { at as "--at X,Y,Z" }
 
 const refused: u8 = 1
 const bad_input: u8 = 2
@@ -127,6 +136,13 @@ fn run(folder: Path, command: Command) {
     }
     :check => store.read(folder, snapshot => print_line(audit.audit(snapshot)))
     :export(file, options) => exports.save(folder, file.path(), options.box, options.encoding)
+    :import(file, options) => {
+      lines = store.edit_blocks(folder, (edit transaction) => {
+        imports.put(edit transaction, io.open(file.path()), options.at, options.overlay)
+      })
+
+      io.with_stdout(add => add(lines))
+    }
   }
 }
 
@@ -136,8 +152,8 @@ fn main() -> u8 {
     return io.report(
       match e {
         LabelError(_) | store.FolderError(_) | OutsideGrid(_) | cut.Missed(_) => refused
-        exports.InStore(_) => refused
-        strokes.BadLine(_) => bad_input
+        exports.InStore(_) | matching.Ambiguous(_) => refused
+        strokes.BadLine(_) | nrrd.Malformed(_) => bad_input
         files.Damaged(_) | audit.Mismatch(_) | io.Error(_) => storage_failed
       },
       "fossil: {e}",

@@ -28,6 +28,8 @@ pub data Header {
   names: Map<Value, Name>,
 }
 
+pub fn Header.name_of(self, value: Value) -> Name { @names.get(value) else "value {value}" }
+
 pub type Malformed =
   | not_nrrd
   | unfinished_header
