@@ -23,11 +23,12 @@ fn expect_failure(command: Str, exit_code: Int, message: Str, input: Str = "") {
 
 fn with_machine(scene: fn()) { scenarios.run(main, autostart: false, scene) }
 
-// Starts with six blocks of rock, and the labels 1, 2 and 3.
+// Starts with six blocks of rock, the labels 1, 2 and 3, and a file to import.
 fn with_store(scene: fn()) {
   with_machine(() => {
     _ = fossil("create 5 3 2 --block 2")
     expect fossil("add skull jaw feather") == "1\n2\n3\n"
+    write_file("wing.nrrd", wing_file)
     scene()
   })
 }
@@ -403,6 +404,21 @@ test "an export goes straight back, whatever the labels are named" with scenario
   })
 }
 
+test "a damaged file is imported whole or not at all" (position: u16, bit: u8?) with scenarios {
+  with_store(() => {
+    paint_merged_sample()
+    _ = fossil("export out.nrrd --encoding {each(Encoding.all).name}")
+    damage("out.nrrd", position, bit)
+    before = back_up()
+    outcome = run_command("scan import out.nrrd")
+    if outcome.exit_code == 0 {
+      expect fossil("check").starts_with("ok")
+    } else {
+      expect outcome.exit_code is 1 | 2 and outcome.stdout == "" and back_up() == before
+    }
+  })
+}
+
 // Flips one bit of a file, or else cuts it short.
 fn damage(path: Str, position: u16, bit: u8?) {
   var contents = read_file_bytes(path) else panic("the store has that file")
@@ -550,6 +566,7 @@ fn palettes() -> List<List<Int>> {
 
 fn take_step(edit expected: Model, step: Step) {
   before = palettes()
+  if step is :import(file) { write_file("in.nrrd", expected.file_text(file)) }
   outcome = run_command("scan {expected.command(step)}", input: expected.input(step))
   some(printed) = expected.apply(step, before) else {
     expect outcome.exit_code == if step is :cut(_, _, _, _, 0, 0, 0) { 2 } else { 1 }
@@ -649,6 +666,12 @@ fn compare_with_model(grid: model.Grid, turns: [Turn]) {
         expect fossil(command) == printed
       }
     }
+
+    // Whatever has happened, an export goes straight back.
+    _ = fossil("export out.nrrd")
+    _ = fossil("import out.nrrd")
+    expected.release(palettes())
+    expect_same_as(expected)
   })
 }
 
@@ -663,6 +686,14 @@ test "a grid of any shape agrees with it too" (grid: model.Grid, turns: Turns) w
   compare_with_model(grid, turns)
 }
 
+// Few drawn runs have two imports, and it takes that to meet names that are already in use.
+test "so do imports in a row" (side: model.Side, drawn: [model.File; 4]) with scenarios {
+  set_time_limit(120s)
+  view = View { axis: :z, at: 0, columns: none, rows: none }
+  turns = drawn.map(file => Turn { step: :import(file), view, box: file.box, label: 1 })
+  compare_with_model(model.Grid { x: 7, y: 6, z: 5, block_side: side }, turns)
+}
+
 // Between them, these edits widen, narrow, move, add and remove blocks of the merged sample.
 table Edit | arguments: Str                                    | input: Str {
   add      | "scan add claw"                                   | ""
@@ -672,6 +703,7 @@ table Edit | arguments: Str                                    | input: Str {
   merge    | "scan merge 1 3"                                  | ""
   cut      | "scan cut 1 snout --through 2,1,0 --toward 2,1,0" | ""
   cut_rock | "scan cut 0 slab --through 2,1,0 --toward -1,2,1" | ""
+  import   | "scan import wing.nrrd --at 1,1,0"                | ""
   fold     | "scan fold"                                       | ""
 }
 
@@ -690,7 +722,7 @@ test "whatever fails, an edit is made whole or not at all" with scenarios {
 
 test "so is the first edit, which makes the index and the file of blocks" with scenarios {
   set_time_limit(120s)
-  change = each(Edit.strokes, Edit.cut_rock)
+  change = each(Edit.strokes, Edit.cut_rock, Edit.import)
   with_store(() => check_all_or_nothing(change.arguments, input: change.input, reads: whole_state))
 }
 
@@ -729,7 +761,7 @@ test "whatever fails, an edit doesn't lose the one that's left in the journal" w
   set_time_limit(120s)
   with_store(() => {
     leave_paint_in_journal()
-    check_all_or_nothing(each(Edit.merge, Edit.cut_rock).arguments, reads: whole_state)
+    check_all_or_nothing(each(Edit.merge, Edit.cut_rock, Edit.import).arguments, reads: whole_state)
   })
 }
 

@@ -22,6 +22,18 @@ pub type Step =
   | merge(Number, Number)
   | cut(Number, Place, Place, Place, Slope, Slope, Slope)
   | fold(Reach?)
+  | import(File)
+
+// The values repeat until they fill the box. `titles` has the name of each value from 0 to 5.
+pub data File { box: Corners, values: [Number; 11], titles: [Title; 6], is_overlay: Bool }
+
+pub table Title | given: Str {
+  unnamed       | ""
+  part          | "part"
+  claw          | "claw"
+  rock          | "rock"
+  numbered      | "value 2"
+}
 
 pub type Axis = x | y | z
 pub data View { axis: Axis, at: Place, columns: (Place, Place)?, rows: (Place, Place)? }
@@ -41,7 +53,13 @@ fn Range.text(self) -> Text { "{@low}-{@high}" }
 pub data Cube { x: Int, y: Int, z: Int, label: Int }
 
 // A merge relabels its cubes at once. An alias is just a number that can't be given out yet.
-pub data Model { grid: Grid, cubes: List<Cube>, labels: List<Int>, aliases: Map<Int, Int> }
+pub data Model {
+  grid: Grid,
+  cubes: List<Cube>,
+  labels: List<Int>,
+  aliases: Map<Int, Int>,
+  names: Map<Int, Text>,
+}
 
 pub fn Model.new(grid: Grid) -> Model {
   cubes = List.filled_by(grid.x * grid.y * grid.z, i => Cube {
@@ -51,7 +69,7 @@ pub fn Model.new(grid: Grid) -> Model {
     label: 0,
   })
 
-  Model { grid, cubes, labels: [0], aliases: Map() }
+  Model { grid, cubes, labels: [0], aliases: Map(), names: Map.of_pairs([(0, "rock")]) }
 }
 
 pub fn Model.command(self, step: Step) -> Text {
@@ -64,6 +82,10 @@ pub fn Model.command(self, step: Step) -> Text {
       "cut {label} part --through {x % @grid.x},{y % @grid.y},{z % @grid.z} --toward {a},{b},{c}"
     }
     :fold(limit) => if limit is some(blocks) { "fold --limit {blocks}" } else { "fold" }
+    :import(file) => {
+      (x, y, z) = @grid.ranges(file.box)
+      "import in.nrrd --at {x.low},{y.low},{z.low}{if file.is_overlay { " --overlay" } else { "" }}"
+    }
   }
 }
 
@@ -91,10 +113,11 @@ fn Model.relabel(edit self, label: Int, is_chosen: fn(Cube) -> Bool) {
 }
 
 // Gives out the lowest number that's free.
-fn Model.add(edit self) -> Int {
+fn Model.add(edit self, name: Str = "part") -> Int {
   var number = 0
   while @labels.has(number) or @aliases.has(number) { number += 1 }
   @labels.push(number)
+  @names[number] = name
   number
 }
 
@@ -138,6 +161,58 @@ fn Model.merge(edit self, source: Int, target: Int) -> Text? {
   ""
 }
 
+fn Model.values_in(self, file: File) -> List<Int> {
+  (x, y, z) = @grid.ranges(file.box)
+  List.filled_by(x.length() * y.length() * z.length(), i => file.values[i % file.values.size])
+}
+
+pub fn Model.file_text(self, file: File) -> Text {
+  (x, y, z) = @grid.ranges(file.box)
+  var text = "NRRD0001\ntype: int\ndimension: 3\nencoding: text\n"
+  text.add("sizes: {x.length()} {y.length()} {z.length()}\n")
+  for value, title in file.titles {
+    if title == :unnamed { continue }
+    text.add("Segment{5 - value}_Name:={title.given}\nSegment{5 - value}_LabelValue:={value}\n")
+  }
+
+  text + "\n" + @values_in(file).map(value => "{value}").join(" ")
+}
+
+fn File.name_of(self, value: Int) -> Text {
+  if @titles[value] == :unnamed { "value {value}" } else { @titles[value].given }
+}
+
+fn Model.import(edit self, file: File) -> Text? {
+  var values = @values_in(file), after = copy self, chosen = [0; 6], printed = ""
+  occurring = [1, 2, 3, 4, 5].filter(value => values.has(value))
+  for value in occurring {
+    name = file.name_of(value)
+    namesakes = @labels.filter(label => label != 0 and @names[label] == name)
+    chosen[value] = if namesakes.is_empty() {
+      after.add(name)
+    } else if namesakes.size == 1 and occurring.count(other => file.name_of(other) == name) == 1 {
+      namesakes[0]
+    } else if namesakes.has(value) {
+      value
+    } else {
+      return none
+    }
+
+    printed.add("{value}\t{chosen[value]}\t{name}\n")
+  }
+
+  (x, y, z) = @grid.ranges(file.box)
+  for edit cube in after.cubes {
+    if x.has(cube.x) and y.has(cube.y) and z.has(cube.z) {
+      value = values.remove(0)
+      if value != 0 or not file.is_overlay { cube.label = chosen[value] }
+    }
+  }
+
+  self = after
+  printed
+}
+
 // Returns what the step prints, or none if it has to be refused. `palettes` has the numbers in each
 // stored block, since the spec leaves it open which blocks still mention an alias.
 pub fn Model.apply(edit self, step: Step, palettes: [List<Int>]) -> Text? {
@@ -160,6 +235,7 @@ pub fn Model.apply(edit self, step: Step, palettes: [List<Int>]) -> Text? {
       folded = min(limit else waiting, waiting)
       "folded {folded} {if folded == 1 { "block" } else { "blocks" }}, {waiting - folded} left\n"
     }
+    :import(file) => @import(file)
   }
 }
 
@@ -175,8 +251,7 @@ pub fn Model.volumes(self) -> Text {
     if @aliases.get(number) is some(target) {
       lines.add("{number}\t-\tmerged into {target}\n")
     } else {
-      name = if number == 0 { "rock" } else { "part" }
-      lines.add("{number}\t{@cubes.count(cube => cube.label == number)}\t{name}\n")
+      lines.add("{number}\t{@cubes.count(cube => cube.label == number)}\t{@names[number]}\n")
     }
   }
 
@@ -243,7 +318,7 @@ pub fn Model.export(self, box: Corners) -> (Text, Text) {
   var printed = "NRRD0004\ntype: uint8\ndimension: 3\n"
   printed.add("sizes: {x.length()} {y.length()} {z.length()}\nendian: little\nencoding: text\n")
   for i, label in @labels.sorted()[1..] {
-    printed.add("Segment{i}_LabelValue:={label}\nSegment{i}_Name:=part\n")
+    printed.add("Segment{i}_LabelValue:={label}\nSegment{i}_Name:={@names[label]}\n")
   }
 
   printed.add("\n")
