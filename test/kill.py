@@ -43,6 +43,10 @@ more_strokes = "".join(f"{3 + y % 3} box 0-{y} {y} 0-3\n" for y in range(SIDE))
 with open("strokes.txt", "w") as text:
     text.write(more_strokes)
 
+with open("noise.nrrd", "wb") as file:
+    file.write(b"NRRD0004\ntype: uchar\ndimension: 3\nsizes: 90 90 3\nencoding: raw\n\n")
+    file.write(bytes(rng.choices(range(4), k=90 * 90 * 3)))
+
 edits = [
     "cut 1 f --through 9,9,0 --toward 2,1,1",
     "cut 0 slab --through 48,48,0 --toward 1,-2,3",
@@ -50,6 +54,7 @@ edits = [
     "paint 3 ball 48 48 0 45",
     "strokes",
     "merge 1 4",
+    "import noise.nrrd --at 3,2,1",
 ]
 
 for edit in edits:

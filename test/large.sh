@@ -44,4 +44,10 @@ fossil cut 1 tip --through 0,999999,999999 --toward 1,-2147483648,-2147483648 2>
 fossil cut 1 tip --through 999998,0,0 --toward 2147483647,0,0 > /dev/null
 same "$(volume 0) $(volume 1) $(volume 2)" "999999999999999996 1 3"
 same "$(fossil slice x 999999 --columns 999998-999999 --rows 999998-999999 | tr '\n' /)" ". 2/2 2/"
+fossil export corner.nrrd --box 999998-999999,999998-999999,999998-999999
+fossil import corner.nrrd --at 999998,999998,999999 2> /dev/null && exit 1
+fossil import corner.nrrd --at 999998,999998,999998 > /dev/null
+fossil export edge.nrrd --box 0-999999,999999,999999
+fossil import edge.nrrd > /dev/null
+same "$(volume 1) $(volume 2)" "2 4"
 fossil check > /dev/null
