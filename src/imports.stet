@@ -4,13 +4,14 @@
 
 import io
 import ./block { max_cubes }
+import ./catalog { Catalog }
 import ./geometry { Coordinate, Grid, OutsideGrid, Point, Region, Side, Span }
-import ./labels { Label, Name, rock }
+import ./labels { Label, Name, rock, same_numbers }
 import ./matching
 import ./nrrd { Header, Length, Value }
 import ./nrrd_data { Values }
 import ./slab { Slab }
-import ./store { Transaction }
+import ./store { Snapshot, Transaction }
 
 // Returns a line for each value that occurs, with its label and its name.
 pub fn put(edit transaction: Transaction, file: io.File, at: Point, is_overlay: Bool) -> Text {
@@ -41,6 +42,11 @@ pub fn put(edit transaction: Transaction, file: io.File, at: Point, is_overlay: 
 
 // Returns the box that the file's cubes go in, or none if they don't fit.
 fn place(header: Header, at: Point, grid: Grid) -> Region? {
+  claim (result is not none)
+    == (at.x + header.sizes.0 <= grid.x
+      and at.y + header.sizes.1 <= grid.y
+      and at.z + header.sizes.2 <= grid.z)
+
   (x, y, z) = header.sizes
   Region { x: try fit(at.x, x, grid.x), y: try fit(at.y, y, grid.y), z: try fit(at.z, z, grid.z) }
 }
@@ -65,6 +71,12 @@ fn find_occurring(take values: Values, count: Int) -> List<Value> {
 
 // Replaces each value by its label. Returns none if one has no label.
 fn translate(take cubes: List<Value>, assigned: Map<Value, Label>) -> List<Label>? {
+  claim if result is some(translated) {
+    translated.size == (old cubes).size and every i, value in old cubes {
+      if value == 0 { translated[i] == rock } else { assigned.get(value) == translated[i] }
+    }
+  }
+
   var value = u32(0), label = rock
   for edit cube in cubes {
     if cube != value {
@@ -79,9 +91,47 @@ fn translate(take cubes: List<Value>, assigned: Map<Value, Label>) -> List<Label
 }
 
 fn lay(edit transaction: Transaction, slab: Slab, is_overlay: Bool) {
+  spec start = old transaction.catalog()
+
+  // Each block that changes has had the slab laid on it.
+  claim before Catalog.replace(catalog, id, before, after, _) {
+    slab.is_laid(after.cubes(), before, catalog.labels, catalog.grid.block_region(id), is_overlay)
+  }
+
+  claim if succeeds { leaves_none_out(start, slab, is_overlay) }
+
+  // No block that has a cube of the slab is skipped.
+  claim if succeeds {
+    every point: Point {
+      if start.grid.region().has(point) and slab.region.has(point) {
+        store.was_rewritten(start.grid.block_of(point))
+      }
+    }
+  }
+
   grid = transaction.catalog().grid
-  for id in grid.blocks_in(slab.region) {
+  ids = grid.blocks_in(slab.region)
+  for at, id in ids {
+    invariant leaves_none_out(start, slab, is_overlay)
+    invariant same_numbers(transaction.catalog().labels, start.labels)
+    invariant every done in ids[..at] { store.was_rewritten(done) }
+
     region = grid.block_region(id)
     transaction.rewrite(id, (block, labels) => slab.lay_on(block, labels, region, is_overlay))
+  }
+}
+
+// A block that's been read is only left as it was if the slab wouldn't change it.
+spec fn leaves_none_out(start: Catalog, slab: Slab, is_overlay: Bool) -> Bool {
+  after Snapshot.block(_, id) returned found {
+    store.was_replaced(id)
+      or (id < start.grid.block_count()
+        and slab.is_laid(
+          found.cubes(),
+          found,
+          start.labels,
+          start.grid.block_region(id),
+          is_overlay,
+        ))
   }
 }

@@ -68,10 +68,21 @@ pub fn Labels.volume(self, label: Int) -> Volume {
   if @slots.get(label) is some(:live(_, volume)) { volume } else { 0 }
 }
 
+// Rock is left aside, as it is in an NRRD file.
+pub spec fn Labels.name_of(self, label: Label) -> Name? {
+  if label != rock and @slots.get(label) is some(:live(name, _)) { name } else { none }
+}
+
 // Returns the name of each live label but rock, by rising number.
 pub fn Labels.names(self) -> Map<Label, Name> {
+  claim every label: Label { result.get(label) == @name_of(label) }
+
   var names = Map<Label, Name>()
   for number, slot in @slots {
+    invariant every label: Label {
+      names.get(label) == if label < number { @name_of(label) } else { none }
+    }
+
     if number != rock and slot is :live(name, _) { names[u32(number)] = name }
   }
 
@@ -109,6 +120,8 @@ pub fn Labels.add(edit self, names: [Name]) -> List<Label> {
   claim every other: Label {
     if (old self).is_taken(other) { @slots.get(other) == (old @slots).get(other) }
   }
+
+  claim every i, label in result { @name_of(label) == names[i] }
 
   // No free number is passed over, and no other number is taken.
   claim every label in result {

@@ -14,15 +14,97 @@ pub Ambiguous is Shown {
 
 // Returns each value's label, and adds those that are new.
 pub fn assign(edit transaction: Transaction, names: Map<Value, Name>) -> Map<Value, Label> {
-  var assigned = match_existing(transaction.catalog().labels.names(), names)
-  unmatched = names.keys().filter(value => not assigned.has(value)).sorted()
+  spec start = (old transaction).catalog().labels
+
+  // Each value gets a live label that has its name, and isn't rock.
+  claim if succeeds {
+    every value, name in names {
+      result.get(value) is some(label) and transaction.catalog().labels.name_of(label) == name
+    }
+  }
+
+  // That's a new label just if no label had the name.
+  claim if succeeds {
+    every value, name in names {
+      result.get(value) is some(label)
+        and start.is_taken(label) == any other: Label { start.name_of(other) == name }
+    }
+  }
+
+  // Two values never become one label.
+  claim if succeeds { is_one_to_one(result) }
+
+  // If each value is a label under its own name, as in an export, it stays so, and none is added.
+  claim if every value, name in names { start.name_of(value) == name } {
+    succeeds and (every value, _ in names { result.get(value) == value }) and every label: Label {
+      transaction.catalog().labels.is_taken(label) == start.is_taken(label)
+    }
+  }
+
+  existing = transaction.catalog().labels.names()
+  prove every value, name in names {
+    if start.name_of(value) == name { goes_to(existing, names, value, value) }
+  }
+
+  matched = match_existing(existing, names)
+  prove every _, label in matched { start.is_taken(label) }
+  unmatched = left_out(names, matched)
   added = transaction.add_labels(unmatched.map(value => names[value]))
-  for at, value in unmatched { assigned[value] = added[at] }
-  assigned
+  with_pairs(matched, unmatched, added)
+}
+
+// Returns the values that have no label yet, rising.
+fn left_out(names: Map<Value, Name>, matched: Map<Value, Label>) -> List<Value> {
+  claim every value in result { names.has(value) and not matched.has(value) }
+  claim every value, _ in names { matched.has(value) or result.has(value) }
+
+  names.keys().filter(value => not matched.has(value)).sorted()
+}
+
+fn with_pairs(
+  take chosen: Map<Value, Label>,
+  values: [Value],
+  labels: [Label],
+) -> Map<Value, Label> {
+  require values.size == labels.size
+  proved require is_one_to_one(chosen) and labels.all_distinct(label => label)
+  proved require every _, label in chosen { not labels.has(label) }
+
+  claim every value: Value {
+    values.has(value) or result.get(value) == (old chosen).get(value)
+  }
+
+  claim every value in values {
+    any i in 0..values.size { values[i] == value and result.get(value) == labels[i] }
+  }
+
+  claim is_one_to_one(result)
+
+  for at, value in values {
+    invariant is_one_to_one(chosen)
+    invariant every _, label in chosen {
+      every later in at..labels.size { label != labels[later] }
+    }
+
+    chosen[value] = labels[at]
+  }
+
+  chosen
 }
 
 // Leaves out the values that need a new label.
 fn match_existing(labels: Map<Label, Name>, values: Map<Value, Name>) -> Map<Value, Label> {
+  claim succeeds == every value, name in values { can_match(labels, values, value, name) }
+  claim if succeeds {
+    every value, name in values { result.has(value) == is_used(labels, name) }
+  }
+
+  claim if succeeds {
+    every value, label in result { goes_to(labels, values, value, label) }
+  }
+
+  claim if succeeds { is_one_to_one(result) }
+
   labels_named = by_name(labels)
   values_named = by_name(values)
   var matched = Map<Value, Label>()
@@ -40,12 +122,55 @@ fn match_existing(labels: Map<Label, Name>, values: Map<Value, Name>) -> Map<Val
   matched
 }
 
+spec fn is_one_to_one(chosen: Map<Value, Label>) -> Bool {
+  every a, label in chosen {
+    every b, other in chosen { a == b or label != other }
+  }
+}
+
+spec fn is_used(names: Map<u32, Name>, name: Name) -> Bool {
+  any _, other in names { other == name }
+}
+
+spec fn is_alone(names: Map<u32, Name>, number: u32) -> Bool {
+  every other, name in names { other == number or names.get(number) != name }
+}
+
+// They have the same name, and either the same number, or else no namesakes.
+spec fn goes_to(
+  labels: Map<Label, Name>,
+  values: Map<Value, Name>,
+  value: Value,
+  label: Label,
+) -> Bool {
+  values.has(value)
+    and labels.get(label) == values.get(value)
+    and (label == value or (is_alone(labels, label) and is_alone(values, value)))
+}
+
+spec fn can_match(
+  labels: Map<Label, Name>,
+  values: Map<Value, Name>,
+  value: Value,
+  name: Name,
+) -> Bool {
+  not is_used(labels, name) or any label, _ in labels { goes_to(labels, values, value, label) }
+}
+
 // The numbers that have some name.
 data Bearers { lowest: u32, highest: u32 }
 
 fn Bearers.is_one(self) -> Bool { @lowest == @highest }
 
 fn by_name(names: Map<u32, Name>) -> Map<Name, Bearers> {
+  claim every number, name in names {
+    result.get(name) is some(bearers) and bearers.lowest <= number <= bearers.highest
+  }
+
+  claim every name, bearers in result {
+    names.get(bearers.lowest) == name and names.get(bearers.highest) == name
+  }
+
   var found = Map<Name, Bearers>()
   for number, name in names {
     had = found.get(name) else Bearers { lowest: number, highest: number }

@@ -175,6 +175,21 @@ pub fn Transaction.catalog(self) -> read Catalog { @snapshot.catalog }
 pub fn Transaction.add_label(edit self, name: Name) -> Label { @snapshot.catalog.add_label(name) }
 
 pub fn Transaction.add_labels(edit self, names: [Name]) -> List<Label> {
+  spec start = (old self).catalog().labels
+
+  claim result.size == names.size and result.all_distinct(label => label)
+  claim every i, label in result {
+    not start.is_taken(label) and @catalog().labels.name_of(label) == names[i]
+  }
+
+  claim every other: Label {
+    if start.is_taken(other) {
+      @catalog().labels.slots.get(other) == start.slots.get(other)
+    } else {
+      @catalog().labels.is_taken(other) == result.has(other)
+    }
+  }
+
   @snapshot.catalog.add_labels(names)
 }
 
