@@ -146,6 +146,8 @@ pub fn Labels.add(edit self, names: [Name]) -> List<Label> {
   for name in names {
     invariant @total() == (old self).total()
     invariant every label: Label { @volume(label) == (old self).volume(label) }
+
+    // The search never goes back, so the new numbers rise, and pass over none that's free.
     invariant 0 <= number <= @slots.size and every lower in 0..number { @is_taken(lower) }
     invariant every label in added { label <= number and @slots.get(label) is some(:live(_, 0)) }
     invariant every j in 0..added.size {

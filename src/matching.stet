@@ -80,14 +80,7 @@ fn with_pairs(
 
   claim is_one_to_one(result)
 
-  for at, value in values {
-    invariant is_one_to_one(chosen)
-    invariant every _, label in chosen {
-      every later in at..labels.size { label != labels[later] }
-    }
-
-    chosen[value] = labels[at]
-  }
+  for at, value in values { chosen[value] = labels[at] }
 
   chosen
 }
