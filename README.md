@@ -2,7 +2,8 @@
 
 `fossil` keeps a label for every cube of a three-dimensional scan. Each block of cubes is packed
 with its own palette. A merge only records an alias, which is folded into the blocks later. A cut,
-a paint or a fold rewrites blocks under a journal, so a kill or a power cut leaves all of it or none.
+a paint, a fold or an import rewrites blocks under a journal, so a kill or a power cut leaves all of
+it or none.
 
 Build it with `stet build -o out/fossil`, and put out/ on your PATH.
 
@@ -68,9 +69,30 @@ as `3-9` includes both ends. Label 0 is rock, which a slice shows as a dot.
 | `volumes` | Prints each label's number, volume and name, and each alias that isn't folded yet. |
 | `blocks [LABEL]` | Prints each stored block's number, place, entry width and palette, as `number:cubes`. |
 | `check` | Counts every cube, and compares with the volumes and the index. |
+| `export FILE [--box X,Y,Z] [--encoding gzip\|raw\|text]` | Writes the grid, or a box such as `0-99,0-49,7`, as an NRRD file. `-` means standard output. |
+| `import FILE [--at X,Y,Z] [--overlay]` | Puts an NRRD file's grid in the store, and prints each value, its label and its name. Value 0 paints rock, or with `--overlay` leaves the cube alone. |
 
-It exits with 1 if it refuses a command, 2 if the command or a stroke is malformed, and 3 if a file
-is damaged or can't be read or written.
+It exits with 1 if it refuses a command, 2 if the command, a stroke or an NRRD file is malformed,
+and 3 if the store is damaged or a file can't be read or written.
+
+## NRRD files
+An export has each cube's live label, and names the labels in `Segment` lines. It's compressed by
+gzip unless you choose otherwise. It replaces FILE whole or not at all, and can't go in the store's
+folder.
+
+An import reads NRRD0001 to NRRD0005 with three dimensions, integers of 8, 16 or 32 bits, either
+endian and those three encodings. The data has to follow the header, in a regular file and not a
+pipe. **Spacing and orientation aren't kept,** and neither are colors or any other fields.
+
+Numbers can change their meaning, so each nonzero value that occurs is matched by its name. That's
+the one in its `Segment` lines, or else one like `value 7`. Leaving rock aside:
+- If no label had the name, the value gets a new label of its own.
+- If just one label has it, and no other value that occurs does, the value goes to that label.
+- Otherwise it goes to the label with both its name and its number, or the import is refused.
+
+Both commands hold one layer of blocks at a time, packed. A grid of 2000 x 1500 x 400 with 300
+labels took about 10 s and 75 MB to import, or 40 s as text, and 5 s and 30 MB to export. With a
+random label in each cube, that was 32 s and 11 s, in about 600 MB, most of it the store's index.
 
 ## How it's stored
 A store has the files `labels`, `index` and `blocks`, and a `journal` while an edit is being
@@ -88,7 +110,8 @@ spans. A cut of rock spans the box around the side that the plane faces. `stroke
 ## What's proved
 The proofs are about what a command does with the labels, the index and the blocks that it has
 read. They stop at the disk: that a command reads back what the last one saved, even after a kill,
-is only tested. They also don't say that a valid paint, cut or fold is accepted. That's tested too.
+is only tested. They also don't say that a valid paint, cut, fold or import is accepted. That's
+tested too.
 
 - **Volumes.** A new store's volumes are exact. If they're exact for the whole scan, they still are
   after a label is added, two are merged, a block is replaced or aliases are freed. Exact means that
@@ -112,6 +135,14 @@ is only tested. They also don't say that a valid paint, cut or fold is accepted.
 - **Folding** leaves every cube of a block with the label that it had, and so every volume too. A
   fold that says that none is left has read each block that the index lists for an alias, and left
   no alias in it.
+- **An import's names.** Given the values that occur and their names, each gets a live label with its
+  name, which is new just if no label had that name. A label that's there is chosen, or the name is
+  refused, by just the rules above. Two values never get one label, and none gets rock. If each
+  value is a label under its own name, as in an export, it keeps that label and none is added.
+- **An import's cubes.** Once a layer of blocks has been read from the file, no block that it reaches
+  is skipped. Each of its cubes gets the label at its position there, unless that's rock in an
+  overlay, and the other cubes keep theirs. Reading the file into those layers, finding the values
+  and names, and writing an export are only tested, and so the whole round trip is too.
 - **Label numbers.** A new label gets the lowest free number. If no palette mentions a free number,
   that's still so after each of the changes under Volumes.
 - **Files.** Reading a store changes no file. An edit of blocks changes the store only by way of the
@@ -125,9 +156,10 @@ is only tested. They also don't say that a valid paint, cut or fold is accepted.
 ## What's checked as it runs
 - Whatever is read has to match its checksum, and the volumes have to add up to the grid's cubes.
 - An index that mentions a free number or a block outside the grid is reported as damaged. So is one
-  whose blocks overlap, by `check` and by each paint, cut or fold. The proof that blocks share no
+  whose blocks overlap, by `check` and by each edit of blocks. The proof that blocks share no
   bytes starts from there.
 - A block that's read has to have as many cubes as its place in the grid.
+- A file that's imported has to keep its size and time of change until it has been read twice.
 - A block is only replaced by one with as many cubes, whose numbers are all in use.
 - Only `check` counts the entries of blocks that it reads. The other commands trust the checksum, so
   a block that was forged along with its checksum can mislead them, or stop them with exit code 101.
@@ -135,11 +167,14 @@ is only tested. They also don't say that a valid paint, cut or fold is accepted.
 ## What's only tested
 - Reading commands and strokes, and all that's printed, including slices and `check`.
 - Generated runs of every edit, on grids of up to 7 cubes a side, are compared with a plain list of
-  cubes: their refusals, new numbers, volumes, lists of blocks, and slices across each axis, with
-  and without a window.
+  cubes: their refusals, new numbers, volumes, lists of blocks, exports, and slices across each
+  axis, with and without a window. Each run ends by importing its own export.
+- NRRD files are tested with every type, encoding and endian, and with damage. An export is tested
+  to stay out of the store's folder, and to replace its file whole. test/nrrd.py sends large files
+  both ways, against Python's gzip, and slow/nrrd.sh does so with 2000 x 1500 x 400 cubes.
 - Each kind of edit is tested with kills, power cuts and a failing disk at its file operations, and
-  beside a second command. That includes `strokes` and a cut of rock. Some are also tried as a
-  store's first edit, or on top of a journal that's still waiting. test/kill.py kills the built
+  beside a second command. That includes `strokes`, an import and a cut of rock. Some are also tried
+  as a store's first edit, or on top of a journal that's still waiting. test/kill.py kills the built
   program too.
 - Tests of damage flip bits, truncate and remove files, and forge checksums. They run each command
   with the labels, the index or a journal from another time.
