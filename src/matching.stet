@@ -31,6 +31,15 @@ pub fn assign(edit transaction: Transaction, names: Map<Value, Name>) -> Map<Val
     }
   }
 
+  // Otherwise it's the label that the rules choose, and it only fails if they choose none.
+  claim if succeeds {
+    every value, label in result {
+      not start.is_taken(label) or goes_to(start.names(), names, value, label)
+    }
+  }
+
+  claim succeeds == every value, name in names { can_match(start.names(), names, value, name) }
+
   // Two values never become one label.
   claim if succeeds { is_one_to_one(result) }
 
