@@ -1,11 +1,7 @@
 # Notes
 
 ## Open questions about the spec
-- Should `import` read a pipe? Here it reads its file twice, first to find the values that occur, so
-  it needs a regular file, and exits with 3 otherwise. A pipe would have to be copied to disk first.
-- Should a backslash in a name be escaped? NRRD has `\\` and `\n`, but the ticket gives the header's
-  exact form without them. Here names are written and read as they are, so another tool may show
-  such a name differently.
+None.
 
 ## Rules that must always hold
 1. Each label's volume is its exact number of cubes, after any edit or kill.
@@ -18,6 +14,8 @@
 7. Importing an export straight back to its place changes no cube's label and adds no label.
 8. An import happens completely, new labels included, or not at all, even if it's killed.
 9. Two different values in a file never become one label.
+10. A renumber changes one label's number. Every label keeps its name, its cubes and its volume.
+11. A renumber happens completely or not at all, even if it's killed.
 
 ## Other rules that a user would notice
 - A side of the grid is at most 1,000,000 cubes, so that every volume fits in 64 bits.
@@ -25,9 +23,14 @@
 - Only rock is special. Feather traces and bones are labels that the user names.
 - An alias is folded by `fold`, and in any block that another edit rewrites. Nothing runs in the
   background. An import rewrites each block that its grid reaches, even with `--overlay`.
-- A new label gets the lowest free number. An alias's number is freed by the first paint, cut, fold
-  or import that ends with no palette mentioning it.
+- A new label gets the lowest free number. An alias's number is freed by the first paint, cut, fold,
+  import or renumber that ends with no palette mentioning it.
 - A command that names a merged label is refused, since its number may soon mean something else.
+- A renumber may take an alias's number. To keep rule 3, it rewrites every block that mentions that
+  number or the old one, all in one edit. The label's own aliases follow it to its new number.
+- Giving a label the number that it has only reads the store, so it folds and frees nothing.
+- A renumber checks NUMBER's range, then LABEL, and then whether NUMBER is taken. LABEL may be above
+  65535, as new labels' numbers still may.
 - Rock can be painted and cut, but not merged into another label.
 - A label with no cubes stays until it's merged. Two labels may have the same name. A name can't be
   blank or have control characters.
@@ -50,16 +53,17 @@
   may have printed its earlier rows by then.
 - Every command checks the labels against the index's checksum, so even `add` and `merge` report a
   damaged index, or labels from an older backup.
-- Labels from before a merge or an `add` can't be told from the current ones if no block has changed
-  since, so the store then reads as it was at that time. The same goes for an old journal that comes
-  back before any block has changed again, or along with its own labels.
+- Labels from before a merge, an `add` or a renumber can't be told from the current ones if no block
+  has changed since, so the store then reads as it was at that time. The same goes for an old journal
+  that comes back before any block has changed again, or along with its own labels.
 - A journal that's beside labels from neither just before nor just after its edit is reported, and
   no file is changed. If the labels are lost or damaged, the journal is trusted, and replaces them.
-- While the file of blocks is lost or too short, no paint, cut, fold or import is made, and no
-  journal is applied. The blocks that are still there can be read.
+- While the file of blocks is lost or too short, no paint, cut, fold, import or renumber is made,
+  and no journal is applied. The blocks that are still there can be read.
 - An export is also refused below the store's folder, and through a link that leads there.
 - An import checks the header, then that the grid fits, then the data, and then matches the names.
-  The first problem decides the exit code. A file that changes while it's read exits with 3.
+  The first problem decides the exit code. A pipe, or a file that changes while it's read, exits
+  with 3.
 - A header's field names, types, encodings and endians may be in any case. `datafile`, `lineskip`
   and `byteskip` count as the fields with a space. `endian` is ignored where it isn't needed.
 - A segment's name is all that follows `:=`, spaces included, and names have to match exactly.
