@@ -84,6 +84,9 @@ An import reads NRRD0001 to NRRD0005 with three dimensions, integers of 8, 16 or
 endian and those three encodings. The data has to follow the header, in a regular file and not a
 pipe. **Spacing and orientation aren't kept,** and neither are colors or any other fields.
 
+A backslash in a name is written and read as it is, and not as one of NRRD's escapes, so another
+tool may show such a name differently.
+
 Numbers can change their meaning, so each nonzero value that occurs is matched by its name. That's
 the one in its `Segment` lines, or else one like `value 7`. Leaving rock aside:
 - If no label had the name, the value gets a new label of its own.

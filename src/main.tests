@@ -404,6 +404,18 @@ test "an export goes straight back, whatever the labels are named" with scenario
   })
 }
 
+test "a backslash in a name is written and read as it is" with scenarios {
+  with_store(() => {
+    name = `a\nb\\c\`
+    write_file(
+      "in.nrrd",
+      text_file("1 1 1", "4", "Segment0_LabelValue:=4\nSegment0_Name:={name}\n"),
+    )
+    expect fossil("import in.nrrd") == "4\t4\t{name}\n"
+    expect fossil("export - --encoding text").contains("Segment3_Name:={name}\n")
+  })
+}
+
 test "a damaged file is imported whole or not at all" (position: u16, bit: u8?) with scenarios {
   with_store(() => {
     paint_merged_sample()

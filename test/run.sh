@@ -39,5 +39,10 @@ do
   fi
 done
 
+# A file is imported, but the same bytes from a pipe aren't.
+expect_exit 0 export out.nrrd
+expect_exit 0 import out.nrrd
+cat out.nrrd | expect_exit 3 import /dev/stdin
+
 printf x >> scan/labels
 expect_exit 3 volumes
