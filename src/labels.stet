@@ -1,6 +1,7 @@
 // The table of label numbers: which are in use, which are aliases, and each label's volume.
 
 import bytes { Bytes }
+import system
 import ./scan { Scan, merge_is_counted, rock_is_counted, same_meanings_count_alike }
 
 pub type Label = u32
@@ -30,7 +31,13 @@ pub type Labels { pub readonly slots: List<Slot> }
 
 pub Labels is Bytes { is_saved = true }
 
-pub type LabelError = unknown(Label) | merged(Label, into: Label) | same_label | merging_rock
+pub type LabelError =
+  | unknown(Label)
+  | merged(Label, into: Label)
+  | same_label
+  | merging_rock
+  | renumbering_rock
+  | taken(Label, name: Name)
 
 pub LabelError is Shown {
   fn text(self) -> LogLine {
@@ -39,6 +46,8 @@ pub LabelError is Shown {
       :merged(label, target) => "label {label} was merged into label {target}"
       :same_label => "a label can't be merged into itself"
       :merging_rock => "rock can't be merged into another label"
+      :renumbering_rock => "rock can't be renumbered"
+      :taken(number, name) => "the number {number} is taken by {system.unquoted_line(name)}"
     }
   }
 }
@@ -211,6 +220,31 @@ pub fn Labels.merge(edit self, source: Label, target: Label) {
   }
 
   @slots[source] = :alias(target)
+}
+
+// Returns what a number becomes when `a` and `b` trade places.
+pub fn swapped(number: Label, a: Label, b: Label) -> Label {
+  if number == a { b } else if number == b { a } else { number }
+}
+
+// Fails unless a label may be given a number. An alias's number isn't refused.
+pub fn Labels.check_renumber(self, label: Label, number: Label) {
+  @check_live(label)
+  if label == rock { fail LabelError.renumbering_rock }
+  if number != label and @slots.get(number) is some(:live(name, _)) {
+    fail LabelError.taken(number, name)
+  }
+}
+
+// Gives a label a number, and its aliases follow it. If an alias had that number, it gets the
+// label's old one. The palettes have to trade the two numbers as well.
+pub fn Labels.renumber(edit self, label: Label, number: Label) {
+  @check_renumber(label, number)
+  @slots.grow_to(Int(number) + 1, :free)
+  @slots.swap(label, number)
+  for edit slot in @slots {
+    if slot == :alias(label) { slot = :alias(number) }
+  }
 }
 
 // Frees an alias's number. Only the catalog can tell when that's safe.
