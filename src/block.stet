@@ -4,7 +4,7 @@ part proofs/block
 
 import bytes { Bytes }
 import ./bit_fields
-import ./labels { Label, Labels, rock }
+import ./labels { Label, Labels, rock, swapped }
 
 pub const max_cubes = 32_768
 
@@ -172,6 +172,12 @@ pub fn Block.folded(self, labels: Labels) -> Block {
 
   if @palette is [only] { return Block.uniform(labels.resolve(only.label), only.count) }
   Block.pack(@unpack(labels))
+}
+
+// Returns the block with two numbers traded in its palette. Its entries stay as they are.
+pub fn Block.with_swapped(self, a: Label, b: Label) -> Block {
+  palette = @palette.map(tally => Tally { ..tally, label: swapped(tally.label, a, b) })
+  Block { palette, packed: @packed }
 }
 
 // Counts the entries for each line of the palette, without trusting the counts that it has.

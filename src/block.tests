@@ -35,3 +35,8 @@ test "folding resolves aliases, and narrows the entries" {
   expect folded.width() == 1
   expect Block.uniform(2, 8).folded(labels) == Block.uniform(1, 8)
 }
+
+test "swapping two numbers changes just their cubes" {
+  expect Block.pack([0, 1, 2, 2, 3]).with_swapped(1, 2) == Block.pack([0, 2, 1, 1, 3])
+  expect Block.pack([0, 1, 2, 2, 3]).with_swapped(2, 300) == Block.pack([0, 1, 300, 300, 3])
+}

@@ -173,6 +173,13 @@ fn recount(edit labels: Labels, before: [Tally], after: [Tally]) {
   }
 }
 
+// Gives a label a number. From here on, the catalog describes each block with the two numbers
+// swapped in its palette.
+pub fn Catalog.renumber(edit self, label: Label, number: Label) {
+  @labels.renumber(label, number)
+  @index.swap(label, number)
+}
+
 // Frees the number of each alias that no palette mentions any more.
 pub fn Catalog.release_aliases(edit self) {
   claim every label: Label { @labels.volume(label) == (old @labels).volume(label) }

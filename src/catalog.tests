@@ -37,6 +37,22 @@ test "an alias's number is held until its last block is rewritten" {
   expect catalog.add_label("claw") == 2
 }
 
+test "a renumber moves a label's blocks in the index, and frees its old number" {
+  var catalog = after_a_merge()
+  catalog.renumber(1, 300)
+  expect catalog.blocks_mentioning(label => label == 300) == [0]
+  expect not catalog.index.touched.has(1) and catalog.add_label("rib") == 1
+}
+
+test "an alias that gives up its number holds the label's old one until it's folded" {
+  var catalog = after_a_merge()
+  catalog.renumber(1, 2)
+  catalog.release_aliases()
+  expect catalog.blocks_mentioning(label => label == 2) == [0]
+  expect catalog.blocks_mentioning(label => label == 1) == [0, 1]
+  expect catalog.add_label("rib") == 3
+}
+
 test "an index that mentions a free number is refused" {
   catalog = after_a_merge()
   expect Catalog.of(catalog.grid, Labels.new(4), catalog.index) is none

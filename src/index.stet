@@ -77,6 +77,14 @@ pub fn Index.remove(edit self, id: BlockId, palette: [Tally]) {
   }
 }
 
+// Gives each of two numbers the other's blocks.
+pub fn Index.swap(edit self, a: Label, b: Label) {
+  of_a = @touched.swap_remove(a)
+  of_b = @touched.swap_remove(b)
+  if take of_a is some(ids) { @touched[b] = ids }
+  if take of_b is some(ids) { @touched[a] = ids }
+}
+
 pub spec fn lists(palette: [Tally], label: Label) -> Bool {
   any tally in palette { tally.label == label }
 }
