@@ -31,6 +31,7 @@ claim never uses files except [
   store.change_labels,
   store.edit_blocks,
   store.Transaction.rewrite,
+  store.Transaction.renumber,
 ]
 
 // Keeps a label for every cube of a fossil scan, in the folder STORE.
@@ -42,6 +43,7 @@ type Command =
   | paint(label: Label, Shape)  // give a label to every cube in a shape
   | strokes  // paint each line of standard input, such as `2 ball 9 9 9 4`, as one edit
   | merge(source: Label, target: Label)  // give all of the source's cubes to the target
+  | renumber(label: Label, number: u16)  // give a label a number that no other label has
   // give one side of a label a new label, and print its number
   | cut(label: Label, name: Name, Cut)
   | fold(Fold)  // rewrite the blocks that still mention a merged label
@@ -112,6 +114,13 @@ fn run(folder: Path, command: Command) {
     :strokes => paint_strokes(folder, strokes.read(io.stdin()))
     :merge(source, target) => {
       store.change_labels(folder, (edit labels) => labels.merge(source, target))
+    }
+    // An edit would free aliases, and this has to change nothing.
+    :renumber(label, number) if label == number => {
+      store.read_labels(folder).check_renumber(label, number)
+    }
+    :renumber(label, number) => {
+      store.edit_blocks(folder, (edit transaction) => transaction.renumber(label, number))
     }
     :cut(label, name, options) => {
       plane = Plane { through: options.through, toward: options.toward }

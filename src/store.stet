@@ -226,8 +226,24 @@ pub fn Transaction.rewrite(edit self, id: BlockId, change: pure fn(Block, Labels
 
   before = @snapshot.block(id)
   after = change(before, @snapshot.catalog.labels)
-  if after == before { return }
+  if after != before { @replace(id, before, after) }
+}
 
+// Gives a label a number, and rewrites each block that mentions that or its old one. If an alias
+// had the number, it's folded in the same pass, since a block can't be rewritten twice.
+pub fn Transaction.renumber(edit self, label: Label, number: Label) {
+  require @draft.starts.is_empty()
+  claim never uses files except [files.read, journal.Draft.add]
+
+  ids = @snapshot.catalog.blocks_mentioning(stored => stored == label or stored == number)
+  @snapshot.catalog.renumber(label, number)
+  for id in ids {
+    before = @snapshot.block(id).with_swapped(label, number)
+    @replace(id, before, before.folded(@snapshot.catalog.labels))
+  }
+}
+
+fn Transaction.replace(edit self, id: BlockId, before: Block, after: Block) {
   location: Location? = if after.is_all_rock() { none } else { @write(id, after) }
 
   // allow(slow-guard): it only loops over the two palettes, which `replace` does anyway.
