@@ -578,6 +578,15 @@ test "labels from an older backup don't give out a number that's in a palette" w
   })
 }
 
+test "a renumber that meets a damaged block changes nothing" with scenarios {
+  with_store(() => {
+    paint_merged_sample()
+    _ = fossil("paint 3 box 4 2 1")
+    damage("scan/blocks", u16(contents_of("scan/blocks").size - 1), 0)
+    expect_to_report_damage("scan renumber 3 {each(2, 9)}")
+  })
+}
+
 test "a lost index or file of blocks is reported" with scenarios {
   with_store(() => {
     paint_merged_sample()
@@ -677,6 +686,15 @@ fn take_step(edit expected: Model, step: Step) {
   expect outcome == CommandResult { exit_code: 0, stdout: printed }
   if step is :add | :cut(_, _, _, _, _, _, _) {
     expect not before.any(palette => palette.has(number_in(printed)))
+  }
+
+  if step is :renumber(label, wanted) {
+    if wanted.number() == label {
+      expect palettes() == before
+      return
+    }
+
+    expect not palettes().any(palette => palette.has(label))
   }
 
   if step is not :add | :merge(_, _) { expected.release(palettes()) }
@@ -794,6 +812,20 @@ test "so do imports in a row" (side: model.Side, drawn: [model.File; 4]) with sc
   compare_with_model(model.Grid { x: 7, y: 6, z: 5, block_side: side }, turns)
 }
 
+// Few drawn renumbers meet an alias. Here 4 is one of label 1, and 3 is one of any label.
+test "and so does each renumber after each merge" with scenarios {
+  set_time_limit(120s)
+  view = View { axis: :z, at: 1, columns: none, rows: none }
+  box = model.Corners { x: (0, 4), y: (0, 3), z: (0, 2) }
+  steps: List<Step> = [
+    :merge(3, each(0, 1, 2)),
+    :renumber(each(1, 2), each(:near(3), :near(4), :far(2))),
+    :add,
+  ]
+  turns = steps.map(step => Turn { step, view, box, label: 3 })
+  compare_with_model(model.Grid { x: 5, y: 4, z: 3, block_side: each(1, 2, 5) }, turns)
+}
+
 // Between them, these edits widen, narrow, move, add and remove blocks of the merged sample.
 table Edit | arguments: Str                                    | input: Str {
   add      | "scan add claw"                                   | ""
@@ -804,6 +836,8 @@ table Edit | arguments: Str                                    | input: Str {
   cut      | "scan cut 1 snout --through 2,1,0 --toward 2,1,0" | ""
   cut_rock | "scan cut 0 slab --through 2,1,0 --toward -1,2,1" | ""
   import   | "scan import wing.nrrd --at 1,1,0"                | ""
+  renumber | "scan renumber 1 300"                             | ""
+  displace | "scan renumber 3 2"                               | ""
   fold     | "scan fold"                                       | ""
 }
 
@@ -822,7 +856,7 @@ test "whatever fails, an edit is made whole or not at all" with scenarios {
 
 test "so is the first edit, which makes the index and the file of blocks" with scenarios {
   set_time_limit(120s)
-  change = each(Edit.strokes, Edit.cut_rock, Edit.import)
+  change = each(Edit.strokes, Edit.cut_rock, Edit.import, Edit.renumber)
   with_store(() => check_all_or_nothing(change.arguments, input: change.input, reads: whole_state))
 }
 
@@ -861,7 +895,8 @@ test "whatever fails, an edit doesn't lose the one that's left in the journal" w
   set_time_limit(120s)
   with_store(() => {
     leave_paint_in_journal()
-    check_all_or_nothing(each(Edit.merge, Edit.cut_rock, Edit.import).arguments, reads: whole_state)
+    change = each(Edit.merge, Edit.cut_rock, Edit.import, Edit.displace)
+    check_all_or_nothing(change.arguments, reads: whole_state)
   })
 }
 
@@ -952,6 +987,7 @@ fn expect_to_report_damage(arguments: Str, input: Str = "") {
 
 fn expect_all_to_report_damage() {
   expect_to_report_damage("scan export -")
+  expect_to_report_damage("scan renumber 1 1")
   for arguments in whole_state { expect_to_report_damage(arguments) }
   for change in Edit.all { expect_to_report_damage(change.arguments, change.input) }
 }
@@ -1057,7 +1093,7 @@ test "two commands at once act as if one ran after the other" with scenarios {
   with_store(() => {
     paint_merged_sample()
     (first, first_input) = each(commands)
-    second = each(Edit.cut, Edit.merge).arguments
+    second = each(Edit.cut, Edit.merge, Edit.displace).arguments
     check_concurrent(first, second, reads: whole_state, first_input: first_input)
   })
 }

@@ -20,9 +20,20 @@ pub type Step =
   | paint(Stroke)
   | strokes(Strokes)
   | merge(Number, Number)
+  | renumber(Number, Wanted)
   | cut(Number, Place, Place, Place, Slope, Slope, Slope)
   | fold(Reach?)
   | import(File)
+
+// A far number leaves a gap, and may be too high for a byte.
+pub type Wanted = near(Number) | far(Reach)
+
+pub fn Wanted.number(self) -> Int {
+  match self {
+    :near(number) => number
+    :far(beyond) => 254 + beyond
+  }
+}
 
 // The values repeat until they fill the box. `titles` has the name of each value from 0 to 5.
 pub data File { box: Corners, values: [Number; 11], titles: [Title; 6], is_overlay: Bool }
@@ -78,6 +89,7 @@ pub fn Model.command(self, step: Step) -> Text {
     :paint(stroke) => "paint {@stroke_text(stroke)}"
     :strokes(_) => "strokes"
     :merge(source, target) => "merge {source} {target}"
+    :renumber(label, wanted) => "renumber {label} {wanted.number()}"
     :cut(label, x, y, z, a, b, c) => {
       "cut {label} part --through {x % @grid.x},{y % @grid.y},{z % @grid.z} --toward {a},{b},{c}"
     }
@@ -161,6 +173,21 @@ fn Model.merge(edit self, source: Int, target: Int) -> Text? {
   ""
 }
 
+fn Model.renumber(edit self, label: Int, number: Int) -> Text? {
+  if label == 0 or not @labels.has(label) { return none }
+  if number == label { return "" }
+  if @labels.has(number) { return none }
+  @relabel(number, cube => cube.label == label)
+  @labels = @labels.filter(other => other != label) + [number]
+  @names[number] = @names[label]
+  @aliases.retain((alias, _) => alias != number)
+  for alias in @aliases.keys() {
+    if @aliases[alias] == label { @aliases[alias] = number }
+  }
+
+  ""
+}
+
 fn Model.values_in(self, file: File) -> List<Int> {
   (x, y, z) = @grid.ranges(file.box)
   List.filled_by(x.length() * y.length() * z.length(), i => file.values[i % file.values.size])
@@ -221,6 +248,7 @@ pub fn Model.apply(edit self, step: Step, palettes: [List<Int>]) -> Text? {
     :paint(stroke) => @paint([stroke])
     :strokes(strokes) => @paint(strokes)
     :merge(source, target) => @merge(source, target)
+    :renumber(label, wanted) => @renumber(label, wanted.number())
     :cut(label, x, y, z, a, b, c) => {
       level = a * (x % @grid.x) + b * (y % @grid.y) + c * (z % @grid.z)
       whole = @cubes.filter(cube => cube.label == label)
@@ -315,7 +343,8 @@ fn Grid.ranges(self, box: Corners) -> (Range, Range, Range) {
 // Returns a command that prints an export, and what it prints.
 pub fn Model.export(self, box: Corners) -> (Text, Text) {
   (x, y, z) = @grid.ranges(box)
-  var printed = "NRRD0004\ntype: uint8\ndimension: 3\n"
+  value_type = if @labels.any(label => label > 255) { "uint16" } else { "uint8" }
+  var printed = "NRRD0004\ntype: {value_type}\ndimension: 3\n"
   printed.add("sizes: {x.length()} {y.length()} {z.length()}\nendian: little\nencoding: text\n")
   for i, label in @labels.sorted()[1..] {
     printed.add("Segment{i}_LabelValue:={label}\nSegment{i}_Name:={@names[label]}\n")
