@@ -54,6 +54,8 @@ edits = [
     "paint 3 ball 48 48 0 45",
     "strokes",
     "merge 1 4",
+    "renumber 1 300",
+    "renumber 3 2",
     "import noise.nrrd --at 3,2,1",
 ]
 

@@ -24,6 +24,9 @@ same "$(volume 2)" -
 fossil fold > /dev/null
 same "$(volume 2)" ""
 same "$(fossil slice z 999 | tr ' ' '\n' | grep -c 3)" 499500
+fossil renumber 3 65535
+same "$(volume 3) $(volume 65535)" " 499500000"
+same "$(fossil slice z 999 | tr ' ' '\n' | grep -c 65535)" 499500
 fossil check > /dev/null
 
 # One block has a different label in each of its cubes.
@@ -33,6 +36,9 @@ fossil add $(seq 32768) > /dev/null
 seq 0 32767 | awk '{ print $1 + 1, "box", $1 % 32, int($1 / 32) % 32, int($1 / 1024) }' | fossil strokes
 same "$(fossil blocks | cut -f 3)" 15-bit
 same "$(fossil slice z 31 --columns 30-31 --rows 31)" "32767 32768"
+fossil merge 32767 1
+fossil renumber 32768 32767
+same "$(fossil slice z 31 --columns 30-31 --rows 31)" "    1 32767"
 fossil check > /dev/null
 
 # The far corner of the largest grid is cut by the steepest plane.
@@ -50,4 +56,6 @@ fossil import corner.nrrd --at 999998,999998,999998 > /dev/null
 fossil export edge.nrrd --box 0-999999,999999,999999
 fossil import edge.nrrd > /dev/null
 same "$(volume 1) $(volume 2)" "2 4"
+fossil renumber 2 65535
+same "$(volume 1) $(volume 65535)" "2 4"
 fossil check > /dev/null

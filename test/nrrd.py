@@ -56,6 +56,14 @@ def cells():
 
 
 round_trip("crowded", "uint32", "50 50 40", lambda: [array.array("I", range(100_000)).tobytes()])
+
+# A label above 65535 can be given a lower number.
+fossil("crowded", "merge 65535 0")
+fossil("crowded", "renumber 99999 65535")
+volumes = fossil("crowded", "volumes")
+assert "\n65535\t1\tvalue 99999\n" in volumes and "\n99999\t" not in volumes
+fossil("crowded", "check")
+
 round_trip("large", "uint16", f"2000 1500 {DEPTH}", cells)
 
 # The large grid's data is 6 MB for each layer.
