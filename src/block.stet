@@ -176,8 +176,28 @@ pub fn Block.folded(self, labels: Labels) -> Block {
 
 // Returns the block with two numbers traded in its palette. Its entries stay as they are.
 pub fn Block.with_swapped(self, a: Label, b: Label) -> Block {
+  claim result.is_swap_of(self, a, b)
+  claim if @is_exact() { result.is_exact() } by {
+    prove every label: Label {
+      result.palette.sum(tally => if tally.label == label { Int(tally.count) } else { 0 })
+        == result.cubes().count(cube => cube == label)
+    } by {
+      was = swapped(label, a, b)
+      prove result.palette.sum(tally => if tally.label == label { Int(tally.count) } else { 0 })
+        == @palette.sum(tally => if tally.label == was { Int(tally.count) } else { 0 })
+      prove result.cubes().count(cube => cube == label) == @cubes().count(cube => cube == was)
+    }
+  }
+
   palette = @palette.map(tally => Tally { ..tally, label: swapped(tally.label, a, b) })
   Block { palette, packed: @packed }
+}
+
+pub spec fn Block.is_swap_of(self, was: Block, a: Label, b: Label) -> Bool {
+  @palette.size == was.palette.size
+    and (every i, tally in @palette { tally.label == swapped(was.palette[i].label, a, b) })
+    and @cubes().size == was.cubes().size
+    and every i, cube in @cubes() { cube == swapped(was.cubes()[i], a, b) }
 }
 
 // Counts the entries for each line of the palette, without trusting the counts that it has.

@@ -3,8 +3,11 @@
 import ./block { Block, Tally, cubes_in, share }
 import ./geometry { BlockId, Grid, Point, Region }
 import ./index { Index, Location, is_in, lists }
-import ./labels { Label, Labels, Name, rock, same_numbers }
-import ./scan { Scan, mentions_are_listed, new_block_is_counted, same_meanings_count_alike }
+import ./labels { Label, Labels, Name, is_swap, rock, same_numbers, swapped, volumes_follow }
+import ./scan {
+  Scan, mentions_are_listed, new_block_is_counted, same_meanings_count_alike, swap_is_counted,
+  swap_is_listed,
+}
 
 pub type Catalog { pub readonly grid: Grid, pub readonly labels: Labels, pub readonly index: Index }
   // A number that a palette mentions isn't free, so it can't be given to a new label.
@@ -176,6 +179,20 @@ fn recount(edit labels: Labels, before: [Tally], after: [Tally]) {
 // Gives a label a number. From here on, the catalog describes each block with the two numbers
 // swapped in its palette.
 pub fn Catalog.renumber(edit self, label: Label, number: Label) {
+  claim succeeds == (old @labels).can_renumber(label, number)
+  claim if succeeds { is_swap(old @labels, @labels, label, number) }
+  claim if succeeds { volumes_follow(old @labels, @labels, label, number) }
+
+  // The volumes and the index stay exact.
+  claim every scan: Scan, next: Scan {
+    if succeeds and (old self).describes(scan) and next.is_swap_of(scan, label, number) {
+      @describes(next)
+    }
+  } by {
+    swap_is_counted(scan, next, old @labels, @labels, label, number)
+    swap_is_listed(scan, next, old @index, @index, label, number)
+  }
+
   @labels.renumber(label, number)
   @index.swap(label, number)
 }

@@ -3,7 +3,7 @@
 import bytes { Bytes }
 import ./block { Tally }
 import ./geometry { BlockId }
-import ./labels { Label }
+import ./labels { Label, swapped }
 import ./space { Extent }
 
 // The checksum is kept here and not in the block, so that a stale block fails it too.
@@ -79,6 +79,13 @@ pub fn Index.remove(edit self, id: BlockId, palette: [Tally]) {
 
 // Gives each of two numbers the other's blocks.
 pub fn Index.swap(edit self, a: Label, b: Label) {
+  claim every label: Label, id: BlockId {
+    @touches(label, id) == (old self).touches(swapped(label, a, b), id)
+  }
+
+  claim every label, _ in @touched { (old @touched).has(swapped(label, a, b)) }
+  claim identical(@locations, old @locations)
+
   of_a = @touched.swap_remove(a)
   of_b = @touched.swap_remove(b)
   if take of_a is some(ids) { @touched[b] = ids }

@@ -227,8 +227,14 @@ pub fn swapped(number: Label, a: Label, b: Label) -> Label {
   if number == a { b } else if number == b { a } else { number }
 }
 
-// Fails unless a label may be given a number. An alias's number isn't refused.
+// An alias's number may be asked for, and so may the label's own.
+pub spec fn Labels.can_renumber(self, label: Label, number: Label) -> Bool {
+  @is_live(label) and label != rock and (number == label or not @is_live(number))
+}
+
 pub fn Labels.check_renumber(self, label: Label, number: Label) {
+  claim succeeds == @can_renumber(label, number)
+
   @check_live(label)
   if label == rock { fail LabelError.renumbering_rock }
   if number != label and @slots.get(number) is some(:live(name, _)) {
@@ -239,12 +245,43 @@ pub fn Labels.check_renumber(self, label: Label, number: Label) {
 // Gives a label a number, and its aliases follow it. If an alias had that number, it gets the
 // label's old one. The palettes have to trade the two numbers as well.
 pub fn Labels.renumber(edit self, label: Label, number: Label) {
+  claim succeeds == (old self).can_renumber(label, number)
+  claim if fails { self == old self }
+  claim if succeeds {
+    is_swap(old self, self, label, number) and volumes_follow(old self, self, label, number)
+  }
+
+  claim @total() == (old self).total()
+
+  // The label has its name and volume under the number, and no other label changes at all.
+  claim if succeeds {
+    @slots.get(number) == (old @slots).get(label) and (number == label or not @is_live(label))
+  }
+
+  claim every other: Label {
+    if other != label and (old self).is_live(other) { @slots.get(other) == (old @slots).get(other) }
+  }
+
   @check_renumber(label, number)
   @slots.grow_to(Int(number) + 1, :free)
   @slots.swap(label, number)
   for edit slot in @slots {
     if slot == :alias(label) { slot = :alias(number) }
   }
+}
+
+// Whether two numbers have traded the labels that they stand for, and the others have kept theirs.
+pub spec fn is_swap(was: Labels, now: Labels, a: Label, b: Label) -> Bool {
+  every number: Label {
+    moved = swapped(number, a, b)
+    now.is_taken(moved) == was.is_taken(number)
+      and now.resolve(moved) == swapped(was.resolve(number), a, b)
+      and now.name_of(moved) == was.name_of(number)
+  }
+}
+
+pub spec fn volumes_follow(was: Labels, now: Labels, a: Label, b: Label) -> Bool {
+  every number: Label { now.volume(swapped(number, a, b)) == was.volume(number) }
 }
 
 // Frees an alias's number. Only the catalog can tell when that's safe.
@@ -258,7 +295,9 @@ pub fn Labels.release(edit self, label: Label) {
 // Whether the two tables take the same numbers, and each stands for the same label in both.
 pub spec fn same_numbers(a: Labels, b: Labels) -> Bool {
   every label: Label {
-    a.is_taken(label) == b.is_taken(label) and a.resolve(label) == b.resolve(label)
+    a.is_taken(label) == b.is_taken(label)
+      and a.resolve(label) == b.resolve(label)
+      and a.name_of(label) == b.name_of(label)
   }
 }
 

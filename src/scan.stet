@@ -6,13 +6,20 @@ part proofs/scan
 import ./block { Block, share, share_is_count }
 import ./geometry { BlockId }
 import ./index { Index, lists }
-import ./labels { Label, Labels, rock, same_numbers }
+import ./labels { Label, Labels, is_swap, rock, same_numbers, swapped, volumes_follow }
 
 // Every block, by its number. That includes those that are all rock, and aren't stored.
 pub spec data Scan { blocks: List<Block> } where blocks.size <= Int.max_value()
 
 pub spec fn Scan.with_block(self, id: Int, block: Block) -> Scan {
   Scan { blocks: if 0 <= id < @blocks.size { @blocks.with_item_at(id, block) } else { @blocks } }
+}
+
+// Whether this is another scan with two numbers traded in every block.
+pub spec fn Scan.is_swap_of(self, was: Scan, a: Label, b: Label) -> Bool {
+  @blocks.size == was.blocks.size and every id, block in @blocks {
+    block.is_swap_of(was.blocks[id], a, b) and (block.is_exact() or not was.blocks[id].is_exact())
+  }
 }
 
 // Counts a label's cubes by their entries, under its own number and its aliases'.

@@ -8,9 +8,9 @@ import ./block { Block }
 import ./catalog { Catalog }
 import ./files { Damaged, Head }
 import ./geometry { BlockId, Grid }
-import ./index { Location, is_in }
+import ./index { Location, is_in, lists }
 import ./journal { Journal }
-import ./labels { Label, Labels, Name, rock, same_numbers }
+import ./labels { Label, Labels, Name, is_swap, rock, same_numbers, volumes_follow }
 import ./space { FreeSpace }
 
 pub type FolderError = no_store | not_empty
@@ -212,38 +212,96 @@ pub fn Transaction.rewrite(edit self, id: BlockId, change: pure fn(Block, Labels
     }
   }
 
-  // Unless that's all rock, it's in the journal, and the index has its size and checksum.
-  claim before Catalog.replace(_, _, _, after, location) {
-    if location is some(place) {
-      any journal.Draft.add(_, added, encoded) returned _ {
-        added == id
-          and bytes.spells(encoded, after)
-          and place.extent.size == encoded.size
-          and place.checksum == files.checksum(encoded)
-      }
-    }
-  }
+  claim before Catalog.replace(_, _, _, after, location) { is_in_draft(id, after, location) }
 
   before = @snapshot.block(id)
   after = change(before, @snapshot.catalog.labels)
   if after != before { @replace(id, before, after) }
 }
 
+// Unless a block is all rock, it's in the journal, and the index has its size and checksum.
+spec fn is_in_draft(id: BlockId, block: Block, location: Location?) -> Bool {
+  location is none
+    or (location is some(place) and any journal.Draft.add(_, added, encoded) returned _ {
+      added == id
+        and bytes.spells(encoded, block)
+        and place.extent.size == encoded.size
+        and place.checksum == files.checksum(encoded)
+    })
+}
+
 // Gives a label a number, and rewrites each block that mentions that or its old one. If an alias
 // had the number, it's folded in the same pass, since a block can't be rewritten twice.
 pub fn Transaction.renumber(edit self, label: Label, number: Label) {
   require @draft.starts.is_empty()
+  spec start = (old self).catalog()
+
   claim never uses files except [files.read, journal.Draft.add]
+  claim if succeeds { start.labels.can_renumber(label, number) }
+
+  // The label has the number, and every label keeps its name. It keeps its volume too, unless a
+  // block was forged.
+  claim if succeeds { is_swap(start.labels, @catalog().labels, label, number) }
+  claim if succeeds and all_read_were_exact() {
+    volumes_follow(start.labels, @catalog().labels, label, number)
+  }
+
+  // Each cube of a block that's rewritten has the label that it had, and not under an alias. No
+  // palette is left with the old number.
+  claim before Catalog.replace(_, id, before, after, _) {
+    any Snapshot.block(_, read_id) returned found {
+      read_id == id
+        and before == found.with_swapped(label, number)
+        and is_renumbered(after, found, start.labels, label, number)
+    }
+  }
+
+  claim before Catalog.replace(_, id, _, after, location) { is_in_draft(id, after, location) }
+
+  // No block is skipped that mentions either number.
+  claim if succeeds {
+    every id: BlockId {
+      if start.index.touches(label, id) or start.index.touches(number, id) { was_replaced(id) }
+    }
+  }
 
   ids = @snapshot.catalog.blocks_mentioning(stored => stored == label or stored == number)
   @snapshot.catalog.renumber(label, number)
-  for id in ids {
+  for at, id in ids {
+    invariant is_swap(start.labels, @catalog().labels, label, number)
+    invariant if all_read_were_exact() {
+      volumes_follow(start.labels, @catalog().labels, label, number)
+    }
+
+    invariant every done in ids[..at] { was_replaced(done) }
+
     before = @snapshot.block(id).with_swapped(label, number)
     @replace(id, before, before.folded(@snapshot.catalog.labels))
   }
 }
 
+spec fn all_read_were_exact() -> Bool {
+  every Snapshot.block(_, _) returned found { found.is_exact() }
+}
+
+spec fn is_renumbered(
+  after: Block,
+  before: Block,
+  labels: Labels,
+  label: Label,
+  number: Label,
+) -> Bool {
+  after.cubes().size == before.cubes().size
+    and (label == number or not lists(after.palette, label))
+    and every i, cube in after.cubes() {
+      was = labels.resolve(before.cubes()[i])
+      cube == if was == label { number } else { was }
+    }
+}
+
 fn Transaction.replace(edit self, id: BlockId, before: Block, after: Block) {
+  proved require after.is_exact()
+
   location: Location? = if after.is_all_rock() { none } else { @write(id, after) }
 
   // allow(slow-guard): it only loops over the two palettes, which `replace` does anyway.

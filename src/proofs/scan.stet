@@ -75,3 +75,35 @@ pub proof fn mentions_are_listed(scan: Scan, index: Index) {
     if scan.mentions(number) { number == rock or index.touched.has(number) }
   }
 }
+
+pub proof fn swap_is_counted(scan: Scan, next: Scan, was: Labels, now: Labels, a: Label, b: Label) {
+  require scan.is_counted_by(was), next.is_swap_of(scan, a, b), is_swap(was, now, a, b)
+  require volumes_follow(was, now, a, b)
+  claim next.is_counted_by(now)
+
+  prove every label: Label { now.volume(label) == next.volume(now, label) } by {
+    prove every id, block in next.blocks {
+      now.count_in(block.cubes(), label)
+        == was.count_in(scan.blocks[id].cubes(), swapped(label, a, b))
+    }
+
+    prove next.volume(now, label) == scan.volume(was, swapped(label, a, b))
+    prove now.volume(label) == was.volume(swapped(label, a, b))
+  }
+
+  prove every number: Label {
+    if next.mentions(number) { now.is_taken(number) }
+  } by {
+    prove if next.mentions(number) { scan.mentions(swapped(number, a, b)) }
+  }
+}
+
+pub proof fn swap_is_listed(scan: Scan, next: Scan, was: Index, now: Index, a: Label, b: Label) {
+  require scan.is_listed_by(was), next.is_swap_of(scan, a, b), a != rock, b != rock
+  require identical(now.locations, was.locations)
+  require every number: Label, id: BlockId {
+    now.touches(number, id) == was.touches(swapped(number, a, b), id)
+  }
+
+  claim next.is_listed_by(now)
+}
