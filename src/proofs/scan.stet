@@ -88,7 +88,6 @@ pub proof fn swap_is_counted(scan: Scan, next: Scan, was: Labels, now: Labels, a
     }
 
     prove next.volume(now, label) == scan.volume(was, swapped(label, a, b))
-    prove now.volume(label) == was.volume(swapped(label, a, b))
   }
 
   prove every number: Label {
