@@ -54,8 +54,8 @@ None.
 - Every command checks the labels against the index's checksum, so even `add` and `merge` report a
   damaged index, or labels from an older backup.
 - Labels from before a merge, an `add` or a renumber can't be told from the current ones if no block
-  has changed since, so the store then reads as it was at that time. The same goes for an old journal
-  that comes back before any block has changed again, or along with its own labels.
+  has changed since, so the store then reads as it was at that time. The same goes for an old
+  journal that comes back before any block has changed again, or along with its own labels.
 - A journal that's beside labels from neither just before nor just after its edit is reported, and
   no file is changed. If the labels are lost or damaged, the journal is trusted, and replaces them.
 - While the file of blocks is lost or too short, no paint, cut, fold, import or renumber is made,

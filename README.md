@@ -2,8 +2,8 @@
 
 `fossil` keeps a label for every cube of a three-dimensional scan. Each block of cubes is packed
 with its own palette. A merge only records an alias, which is folded into the blocks later. A cut,
-a paint, a fold or an import rewrites blocks under a journal, so a kill or a power cut leaves all of
-it or none.
+a paint, a fold, an import or a renumber rewrites blocks under a journal, so a kill or a power cut
+leaves all of it or none.
 
 Build it with `stet build -o out/fossil`, and put out/ on your PATH.
 
@@ -63,6 +63,7 @@ as `3-9` includes both ends. Label 0 is rock, which a slice shows as a dot.
 | `paint LABEL ball X Y Z RADIUS` | Labels the cubes within a radius of a center. |
 | `strokes` | Paints each line of standard input in order, all as one edit. |
 | `merge SOURCE TARGET` | Gives the source's cubes to the target. Merging into 0 erases a label. |
+| `renumber LABEL NUMBER` | Gives a label other than rock any number up to 65535 that no other live label has, even a merged label's. Its old number is free at once. |
 | `cut LABEL NAME --through X,Y,Z --toward X,Y,Z` | Gives a new label to the part of LABEL that a plane faces. The plane goes through a point, at right angles to a direction. |
 | `fold [--limit BLOCKS]` | Rewrites the blocks that still mention a merged label, which frees its number. |
 | `slice AXIS AT [--columns RANGE] [--rows RANGE]` | Prints one layer. Across z it has x by y, across y it has x by z, and across x it has y by z. |
@@ -110,11 +111,15 @@ under 200 MB of memory. Memory grows with the number of blocks that are stored o
 spans. A cut of rock spans the box around the side that the plane faces. `strokes` also needs about
 64 bytes for each block that each stroke spans.
 
+A renumber rewrites each block that mentions the old number or the new one, as a fold does. That
+took about 24 s and 50 MB for 143,000 blocks that each had two labels. The file of labels keeps 3
+bytes for each number up to the highest that was ever used, so 65535 adds a few ms to a command.
+
 ## What's proved
 The proofs are about what a command does with the labels, the index and the blocks that it has
 read. They stop at the disk: that a command reads back what the last one saved, even after a kill,
-is only tested. They also don't say that a valid paint, cut, fold or import is accepted. That's
-tested too.
+is only tested. They also don't say that a valid paint, cut, fold, import or renumber is accepted.
+That's tested too.
 
 - **Volumes.** A new store's volumes are exact. If they're exact for the whole scan, they still are
   after a label is added, two are merged, a block is replaced or aliases are freed. Exact means that
@@ -138,6 +143,13 @@ tested too.
 - **Folding** leaves every cube of a block with the label that it had, and so every volume too. A
   fold that says that none is left has read each block that the index lists for an alias, and left
   no alias in it.
+- **Renumbering.** It only succeeds for a live label other than rock, and a number that no other
+  live label has. The label then has that number, and its aliases follow it. Every other label keeps
+  its number, and all keep their names. They keep their volumes too, if the palettes that are read
+  count their entries exactly. No block is skipped that the index lists for either number. In each,
+  every cube keeps its label, even one that was stored under the new number as an alias, and the old
+  number is gone from the palette. That the old number is then free is only tested, and so is that
+  asking for a label's own number changes nothing.
 - **An import's names.** Given the values that occur and their names, each gets a live label with its
   name, which is new just if no label had that name. A label that's there is chosen, or the name is
   refused, by just the rules above. Two values never get one label, and none gets rock. If each
@@ -176,9 +188,9 @@ tested too.
   to stay out of the store's folder, and to replace its file whole. test/nrrd.py sends large files
   both ways, against Python's gzip, and slow/nrrd.sh does so with 2000 x 1500 x 400 cubes.
 - Each kind of edit is tested with kills, power cuts and a failing disk at its file operations, and
-  beside a second command. That includes `strokes`, an import and a cut of rock. Some are also tried
-  as a store's first edit, or on top of a journal that's still waiting. test/kill.py kills the built
-  program too.
+  beside a second command. That includes `strokes`, an import, a cut of rock, and a renumber to a
+  free number or an alias's. Some are also tried as a store's first edit, or on top of a journal
+  that's still waiting. test/kill.py kills the built program too.
 - Tests of damage flip bits, truncate and remove files, and forge checksums. They run each command
   with the labels, the index or a journal from another time.
 - A small cut of rock takes little memory on a large grid.
