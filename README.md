@@ -117,56 +117,55 @@ bytes for each number up to the highest that was ever used, so 65535 adds a few 
 
 ## What's proved
 The proofs are about what a command does with the labels, the index and the blocks that it has
-read. They stop at the disk: that a command reads back what the last one saved, even after a kill,
-is only tested. They also don't say that a valid paint, cut, fold, import or renumber is accepted.
-That's tested too.
+read. For all of the rules below, these parts are only tested:
+- A command reads back what the last one saved, even after a kill.
+- The arguments that you type reach the proved code as you meant them.
+- A valid paint, cut, fold, import or renumber is accepted.
+- Each of those five ends by freeing unused aliases, and that step changes no label's name and drops
+  no empty label.
 
-- **Volumes.** A new store's volumes are exact. If they're exact for the whole scan, they still are
-  after a label is added, two are merged, a block is replaced or aliases are freed. Exact means that
-  they equal a count of every cube's entry, aliases included. Whatever was read, the volumes that
-  are saved add up to the grid's cubes.
-- **Blocks.** Each cube reads back with the label that it was packed with, at every width. Every
-  block that an edit stores has a palette that counts its entries exactly. Each cube of the grid is
-  in just one block, at a position of its own. A block that's read is rock if the index doesn't have
-  it, and otherwise comes from a read that's given the index's checksum for it.
-- **The index.** If it lists each stored block under just the numbers in its palette, it still does
-  after a block is replaced. No edit commits an index in which two blocks share a byte.
+These are proved:
+- **Volumes.** A label's volume is its exact number of cubes, including those stored under an alias.
+  That's true of a new store. It stays true when a label is added, two are merged, a block is
+  replaced or aliases are freed. The volumes that are saved always add up to the grid's cubes.
+- **Label numbers.** A new label gets the lowest free number. None of the changes under Volumes
+  leaves a number free while a palette mentions it.
+- **Blocks.** Each cube of the grid has a place of its own in just one block, and unpacks with the
+  label that it was packed with. Every block that an edit stores has exact counts in its palette.
+  A block that the index doesn't list reads as rock.
+- **The index.** Replacing a block keeps the index right, so that it lists each stored block under
+  just the numbers in its palette. No edit saves an index in which two blocks share a byte.
 - **Merges.** A merge gives the source's cubes and volume to the target, and changes no other
   label's. An alias always leads straight to a live label.
-- **Cuts.** In each block that a cut reads, just the chosen label's cubes that the plane faces get
-  the new label, including those that are stored under an alias. It skips no block that the index
-  lists for the label or its aliases and that the plane faces any of. For rock, that's every block
-  that the plane faces any of. Refusing a cut that leaves one side empty is only tested.
-- **Painting.** In each block that's read, a cube gets the label of the last stroke that has it,
-  or else keeps its own. No block is skipped in which a cube would change. The test of whether a box
-  or a ball has a cube is shared with the claim, and is only tested.
-- **Folding** leaves every cube of a block with the label that it had, and so every volume too. A
-  fold that says that none is left has read each block that the index lists for an alias, and left
-  no alias in it.
-- **Renumbering.** It only succeeds for a live label other than rock, and a number that no other
-  live label has. The label then has that number, and its aliases follow it. Every other label keeps
-  its number, and all keep their names. They keep their volumes too, if the palettes that are read
-  count their entries exactly. No block is skipped that the index lists for either number. In each,
-  every cube keeps its label, even one that was stored under the new number as an alias, and the old
-  number is gone from the palette. That the old number is then free is only tested, and so is that
+- **Cuts.** Just the chosen label's cubes that the plane faces get the new label, including those
+  stored under an alias. If the index is right, no block with such a cube is skipped, even for rock.
+  Refusing a cut that leaves one side empty is only tested.
+- **Painting.** A cube gets the label of the last stroke that covers it, or else keeps its own. No
+  block is skipped in which a cube would change. Which cubes a box or a ball covers is only tested.
+- **Folding** leaves every cube with the label that it had, and so every volume too. When a fold
+  says that 0 are left, no block that the index listed for an alias still mentions one.
+- **Renumbering** only succeeds for a live label other than rock, and a number that no other live
+  label has. The label gets that number, and its aliases follow it. The other labels keep their
+  numbers, and all keep their names and cubes, even cubes stored under an alias that had the new
+  number. They keep their volumes too, unless a block was forged. No block that the index listed for
+  the old number still mentions it. That the old number is then free is only tested, and so is that
   asking for a label's own number changes nothing.
-- **An import's names.** Given the values that occur and their names, each gets a live label with its
-  name, which is new just if no label had that name. A label that's there is chosen, or the name is
-  refused, by just the rules above. Two values never get one label, and none gets rock. If each
-  value is a label under its own name, as in an export, it keeps that label and none is added.
-- **An import's cubes.** Once a layer of blocks has been read from the file, no block that it reaches
-  is skipped. Each of its cubes gets the label at its position there, unless that's rock in an
-  overlay, and the other cubes keep theirs. Reading the file into those layers, finding the values
-  and names, and writing an export are only tested, and so the whole round trip is too.
-- **Label numbers.** A new label gets the lowest free number. If no palette mentions a free number,
-  that's still so after each of the changes under Volumes.
-- **Files.** Reading a store changes no file. An edit of blocks changes the store only by way of the
-  journal, and counts as done just when the journal has been saved durably. The journal isn't
-  removed until each of its blocks has been written where its index says, the file of blocks has
-  been synced, and its index and labels have been saved under their own names. No edit starts until a
-  waiting journal has been applied. An `add` or a merge saves the labels that it changed. That the
-  journal holds the edit's own index and labels, and the right size for the file of blocks, is only
-  tested. So is that a command holds its lock to the end.
+- **An import's names.** Each nonzero value in the data is matched to a label with its name, or
+  refused, by just the rules under NRRD files. Two values in one file's data never get the same
+  label, and none gets rock. If each value already has a label's number and name, as in a fresh
+  export, it keeps that label and none is added. Finding the values and names is only tested.
+- **An import's cubes.** Once the file's cubes have been read, each goes to its place in the store,
+  except that an overlay leaves out rock. All other cubes keep their labels. Reading the file and
+  writing an export are only tested, and so the whole round trip is too.
+- **Files.** Reading a store changes none of its files. An `add` or a merge saves the labels that
+  it changed. Any other edit goes through the journal, and is done just when that's safely on disk.
+  No edit starts until a waiting journal has been applied. The journal isn't removed until its
+  blocks, index and labels are safely in the store's files. It's only tested that the journal holds
+  the edit's own index and labels and the right size for the file of blocks, and that a command
+  holds its lock to the end.
+
+The proofs assume that STORE names the same folder until a command ends, and nothing checks that.
+Putting another store in its place during an edit, by a move or a link, can destroy that store.
 
 ## What's checked as it runs
 - Whatever is read has to match its checksum, and the volumes have to add up to the grid's cubes.
