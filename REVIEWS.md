@@ -89,3 +89,74 @@ These gaps are already in NOTES.md. The owner has settled the last three.
 - Labels from before a merge silently undo it, and `check` says ok.
 - One damaged block stops every whole export, and can't be painted over.
 - A mistyped range isn't refused. A box of 20,000 cubes a side took 5.7 GB in 4 s, when I ended it.
+
+## 2027-01-08, again, at 7313cee
+The code is the same as in the review above, so its three bugs stand. I looked where it didn't.
+
+### What I tried
+These found nothing wrong:
+- 2,281 kills and I/O errors, one at a time, at the file operations of `create`, `add`, `merge`,
+  `strokes`, `import`, `export` and the commands that read. Some began with a journal half applied.
+- 12 callers at once, with 1,920 commands on one store, and 8 that created the same store. A link
+  that's repointed while an edit waits for the lock, and a pipe that stalls for 70 s at either end.
+- 7 billion cubes in a file of blocks of 4.5 GB, imported, exported, imported again and renumbered.
+  8 million blocks of one cube, thin boxes along each axis, and the files' growth over 1,500 paints.
+- 150 random NRRD files, with mixed types and encodings, gzip in many members, and places that don't
+  line up with the blocks. Files that were rewritten, cut, replaced or removed during an import.
+- Odd arguments, names and paths, closed standard streams, Ctrl-C and what it leaves behind, and
+  exports aimed into the store through chains of links and /dev/fd.
+
+I ran as root, so I didn't try write-protected stores, or ones that several users share.
+
+### Bugs, worst first
+None of these loses data or gives a wrong answer.
+
+**4. An edit never gets its turn while reads overlap, even reads that began after it.**
+
+```sh
+fossil s create 2000 1500 400; fossil s add skull; fossil s paint 1 ball 1000 750 200 700
+for i in 1 2; do (sleep $i; for n in $(seq 30); do fossil s export $i.nrrd; done) & done
+sleep 3; time fossil s add jaw
+```
+
+- Right: the `add` waits for the two exports that are under way, which take 2 or 3 s. NOTES.md says
+  that commands on one store wait their turn.
+- Seen, 3 times of 3: it waited 74 to 92 s, until all 60 exports had finished.
+- Short reads do it too. Beside three loops of `fossil s slice z 200`, at 0.04 s a slice, I ended
+  the `add` after 60 s, when about 5,700 slices had gone ahead of it. Two such loops let it in.
+
+**5. Restoring a backup as README.md says leaves a damaged store, if the backup has no cubes yet.**
+
+```sh
+fossil s create 4 4 4; fossil s add skull; cp -a s backup
+fossil s paint 1 box 0 0 0
+cp -a backup/. s/; fossil s volumes
+```
+
+- Right: 64 cubes of rock and an empty skull. README.md allows copying a backup over a store, and
+  says only to remove a `journal` that the backup didn't have. There's none here.
+- Seen: `the index is damaged` and exit code 3, from `volumes`, `slice`, `check`, `export`, `add`,
+  `paint` and `fold`. Removing `s/index` and `s/blocks` mends it, but nothing says so. This is minor.
+
+**6. A file that grows while it's imported is called malformed.** Write the first half of a raw or
+gzip file of 512 x 512 x 512 bytes, and import it while appending 16 bytes every 2 ms, as a slow
+download would.
+
+- Right: exit code 3. NOTES.md says so of a file that changes while it's read, and it's what I got
+  for a file that was rewritten or cut short.
+- Seen, 6 times of 6: exit code 2, with `the data has too few values for its sizes` or `the gzip
+  data is broken`. So a script would give up on a good file. This is minor.
+
+### For the owner to decide
+I saw each of these. The first two follow the NRRD ticket's rules, but could hurt a user.
+- **An import can give one bone's cubes to another with the same name.** This needs no second piece,
+  unlike the case above. Add `skull`, `rib` and `rib` to a store of 4 x 1 x 1, and paint `2 3 3 3`.
+  Export it whole, and export the box `0,0,0`. Importing the whole into a new store gives `1 2 2 2`.
+  Importing the box as well gives `2 2 2 2` with exit code 0, and the first rib is empty. Importing
+  the whole a second time is refused instead.
+- **The lab's numbers don't help with a file that has no Segment lines.** After `renumber 1 10` of a
+  skull, such a file's value 10 becomes a new label 1, named `value 10`, and takes the skull's cubes
+  wherever the file has them. Should a value without a name go to the label with its number?
+- **A store's files can't be links that lead out of its folder,** as when `blocks` is moved to a
+  larger disk. Commands that need the file exit with 3, and with advice to change package.stet,
+  which a user doesn't have. Neither README.md nor NOTES.md mentions it.
