@@ -3,6 +3,7 @@
 // Reads the command line, runs the command, and turns its failure into a message and an exit code.
 
 import cli
+import file_changes
 import io
 import ./audit
 import ./cut
@@ -32,6 +33,23 @@ claim never uses files except [
   store.edit_blocks,
   store.Transaction.rewrite,
   store.Transaction.renumber,
+]
+
+// A path can come to lead somewhere else, so only an export writes to one. Everything else that's
+// changed is in an open folder, of which `main` has one at most.
+claim never uses files except [
+  files.read,
+  exports.save,
+  io.Folder.open_or_create,
+  io.Folder.open_to_edit,
+  io.Folder.lock,
+  io.Folder.save,
+  io.Folder.remove,
+  io.Folder.open_to_write,
+  io.File.write_at,
+  io.File.resize,
+  io.File.sync,
+  file_changes.Writer.add,
 ]
 
 // Keeps a label for every cube of a fossil scan, in the folder STORE.
@@ -156,6 +174,8 @@ fn run(folder: Path, command: Command) {
 }
 
 fn main() -> u8 {
+  claim io.Folder.open_or_create.calls.size + io.Folder.open_to_edit.calls.size <= 1
+
   options = cli.read<Options>("fossil") catch e { return cli.report(e) }
   run(options.store.path(), options.command) catch e {
     return io.report(

@@ -7,6 +7,7 @@ import server/scenarios {
   CommandResult, check_all_or_nothing, check_concurrent, main_host, read_file, read_file_bytes,
   run_command, write_file,
 }
+import sim
 import system
 
 // Runs a command that has to succeed, and returns what it printed.
@@ -1095,5 +1096,92 @@ test "two commands at once act as if one ran after the other" with scenarios {
     (first, first_input) = each(commands)
     second = each(Edit.cut, Edit.merge, Edit.displace).arguments
     check_concurrent(first, second, reads: whole_state, first_input: first_input)
+  })
+}
+
+// Does what a user would, beside the program.
+fn by_hand<T: Owned>(work: fn() -> T fails io.Error) -> T {
+  main_host().run_function(() => work() catch e { panic("{e}") })
+}
+
+fn files_in(folder: Path) -> Backup {
+  by_hand(() => Map.of(io.list_names(folder), name => (copy name, io.read("{folder}/{name}"))))
+}
+
+// How `scan` comes to name the second store in place of the first.
+type Switch = link | move
+
+fn Switch.prepare(self, first: Backup, second: Backup) {
+  by_hand(() => for name in ["scan", "first", "second"] { io.remove_tree("./{name}") })
+  by_hand(() => io.make_folders("first"))
+  for name, contents in first { write_file("first/{name}", contents) }
+  for name, contents in second { write_file("second/{name}", contents) }
+  by_hand(() => match self {
+    :link => file_details.make_symlink("first", "scan")
+    :move => io.rename("first", "scan")
+  })
+}
+
+fn Switch.make(self) {
+  by_hand(() => match self {
+    :link => {
+      file_details.make_symlink("second", "next")
+      io.rename("next", "scan")
+    }
+    :move => {
+      io.rename("scan", "first")
+      io.rename("second", "scan")
+    }
+  })
+}
+
+// Switches stores before each of the command's file operations but the first.
+fn expect_to_stay_put(arguments: Str, input: Str, other: Backup) {
+  before = files_in("scan")
+  undisturbed = run_command(arguments, input: input)
+  after = files_in("scan")
+  switch = each(Switch.all)
+  var operation = 2
+  loop {
+    switch.prepare(before, other)
+    (outcome, some(_)) = sim.pause_at_file_operation(
+      operation,
+      1m,
+      () => run_command(arguments, input: input),
+      _ => switch.make(),
+    ) else break
+
+    expect (operation, files_in("scan")) == (operation, other)
+    expect outcome == undisturbed and files_in("first") == after
+    operation += 1
+  }
+
+  expect undisturbed.exit_code == 0 and operation > 2
+}
+
+test "a command finishes in the store where it began, and leaves the other alone" with scenarios {
+  set_time_limit(120s)
+  commands = Edit.all.map(change => (change.arguments, change.input))
+    + [("scan volumes", ""), ("scan export - --encoding text", "")]
+  with_store(() => {
+    _ = fossil("paint 3 box 0-4 0 1")
+    other = back_up()
+    paint_merged_sample()
+    (arguments, input) = each(commands)
+    expect_to_stay_put(arguments, input, other)
+  })
+}
+
+test "it stays where it began as it applies a waiting journal, or creates a store" with scenarios {
+  set_time_limit(120s)
+  with_store(() => {
+    other = back_up()
+    if each(true, false) {
+      leave_paint_in_journal()
+      expect_to_stay_put("scan add claw", "", other)
+    } else {
+      lose_file("labels")
+      expect_to_stay_put("scan create 1 1 1", "", other)
+    }
   })
 }
