@@ -16,6 +16,7 @@ None.
 9. Two different values in a file never become one label.
 10. A renumber changes one label's number. Every label keeps its name, its cubes and its volume.
 11. A renumber happens completely or not at all, even if it's killed.
+12. An edit changes only the store in which it began.
 
 ## Other rules that a user would notice
 - A side of the grid is at most 1,000,000 cubes, so that every volume fits in 64 bits.
@@ -41,6 +42,9 @@ None.
 - No edit is refused for its size. One that spans more blocks than memory can list is ended by the
   system, and leaves the store as it was.
 - A box has to lie inside the grid. A ball's center has to, and the rest of it is clipped.
+- A command begins when it opens the store's folder, before it waits its turn. It finishes there even
+  if the folder is moved or a link to it is repointed, though it may exit with 3 if the store's own
+  files are links.
 - Commands on one store wait their turn, and an edit waits for a slice or an export to finish.
 - An edit that reached the journal has succeeded. If the disk then fails, it warns and exits with 0,
   reads see the edit, and the next edit finishes applying it.

@@ -105,6 +105,10 @@ applied. src/files.stet and src/journal.stet describe them. A block that's all r
 Back up the whole folder while no edit is running, and restore it to an empty one. If you copy a
 backup over a store, remove any `journal` that the backup didn't have.
 
+**A backup can't be made of hard links,** as by `cp -al`. Blocks are rewritten in place, so an edit
+of either copy would damage the other. **A store's files can't be links out of its folder,** and a
+command that needs such a file exits with 3. STORE itself may be a link.
+
 On a grid of 2048 cubes a side, with 1,000 labels and 200,000 stored blocks, a merge took under
 10 ms, a small paint or a slice about 0.2 s, and a cut or a fold of 140,000 blocks about 10 s, in
 under 200 MB of memory. Memory grows with the number of blocks that are stored or that an edit
@@ -163,9 +167,9 @@ These are proved:
   blocks, index and labels are safely in the store's files. It's only tested that the journal holds
   the edit's own index and labels and the right size for the file of blocks, and that a command
   holds its lock to the end.
-
-The proofs assume that STORE names the same folder until a command ends, and nothing checks that.
-Putting another store in its place during an edit, by a move or a link, can destroy that store.
+- **One store.** A command opens the store's folder just once, and makes every change through that
+  open folder, apart from an export's file. So it can't change a store that's put in STORE's place
+  by a move or a link. That it also reads only from that folder, and finishes there, is only tested.
 
 ## What's checked as it runs
 - Whatever is read has to match its checksum, and the volumes have to add up to the grid's cubes.
@@ -190,6 +194,8 @@ Putting another store in its place during an edit, by a move or a link, can dest
   beside a second command. That includes `strokes`, an import, a cut of rock, and a renumber to a
   free number or an alias's. Some are also tried as a store's first edit, or on top of a journal
   that's still waiting. test/kill.py kills the built program too.
+- Each kind of edit is run with another store put in its place before each of its file operations,
+  by a link and by a move. test/replace.py does that to the built program.
 - Tests of damage flip bits, truncate and remove files, and forge checksums. They run each command
   with the labels, the index or a journal from another time.
 - A small cut of rock takes little memory on a large grid.

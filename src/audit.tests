@@ -3,6 +3,7 @@ import io
 import system { FakeDisk }
 import ./block { Tally }
 import ./files { Head }
+import ./folder { Folder }
 import ./geometry { Grid }
 import ./index { Index, Location }
 import ./labels { Labels }
@@ -95,7 +96,7 @@ fn plant(forged: Forged) {
   var index = Index.new()
   index.add(0, forged.palette, Location { extent, checksum: files.checksum(encoded) })
 
-  head = Head.load("scan")
+  head = Head.load(Folder.open_to_read("scan"))
   catalog = Catalog.of(head.grid, head.labels, index) else panic("its numbers are in use")
   io.save("scan/blocks", encoded)
   io.save("scan/index", bytes.encode(index))

@@ -18,7 +18,7 @@ pub InStore is Shown {
 // Prints the file if it has no path.
 pub fn save(folder: Path, out: Path?, chosen: Region?, encoding: Encoding) {
   // It only writes the file that was named, and only once that's known to be outside the store.
-  claim never uses files except [files.read, io.lock, io.save_or_print]
+  claim never uses files except [files.read, io.Folder.lock, io.save_or_print]
   claim before io.save_or_print(written, _) {
     written == out
       and if out is some(path) { leads_into(path, folder) returned false } else { true }

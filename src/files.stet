@@ -11,21 +11,10 @@ import crc
 import io
 import ./block { Block }
 import ./catalog { Catalog }
+import ./folder { Folder }
 import ./geometry { BlockId, Grid }
 import ./index { Index, Location }
 import ./labels { Labels }
-
-pub fn labels_path(folder: Path) -> Path { "{folder}/labels" }
-pub fn index_path(folder: Path) -> Path { "{folder}/index" }
-pub fn blocks_path(folder: Path) -> Path { "{folder}/blocks" }
-pub fn journal_path(folder: Path) -> Path { "{folder}/journal" }
-
-// A store that has lost some of its files is still a store.
-pub fn has_store(folder: Path) -> Bool {
-  [labels_path(folder), index_path(folder), blocks_path(folder), journal_path(folder)].any(
-    path => io.exists(path)
-  )
-}
 
 // This is all that adding and merging labels have to write. A store has no index until its blocks
 // are first edited.
@@ -87,7 +76,7 @@ pub fn Head.decode(sealed: [u8]) -> Head {
   bytes.try_decode<Head>(contents) else fail Damaged.labels
 }
 
-pub fn Head.load(folder: Path) -> Head { Head.decode(io.read(labels_path(folder))) }
+pub fn Head.load(folder: Folder) -> Head { Head.decode(folder.read(:labels)) }
 
 // Fails unless these labels and this index were saved together.
 pub fn Head.check_index(self, encoded_index: [u8]) {
@@ -102,8 +91,8 @@ pub fn decode_catalog(head: Head, encoded_index: [u8]) -> Catalog {
 
 // Fails if the file of blocks is lost or cut short. An edit would fill that part with zeros, and
 // the real file would no longer fit the index.
-pub fn check_blocks_reach(folder: Path, end: Size) {
-  if (io.stat(blocks_path(folder))?.size else 0) < end { fail Damaged.blocks }
+pub fn check_blocks_reach(folder: Folder, end: Size) {
+  if (folder.size_of(:blocks) else 0) < end { fail Damaged.blocks }
 }
 
 // Reads a block's bytes, which begin at `start` in the journal or in the file of blocks.

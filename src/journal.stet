@@ -12,6 +12,7 @@ import file_changes { Writer }
 import io
 import ./catalog { Catalog }
 import ./files { Damaged, Head }
+import ./folder { Folder, StoreFile }
 import ./geometry { BlockId }
 import ./index { Location }
 
@@ -65,8 +66,8 @@ pub fn Draft.finish(take self, catalog: Catalog) -> Writer {
 pub type Journal { pub readonly file: io.File, pub readonly summary: Summary }
 
 // Returns none if no edit is waiting to be applied.
-pub fn Journal.open(folder: Path) -> Journal? {
-  file = io.open(files.journal_path(folder)) catch io.Error { reason: :missing, .. } { return none }
+pub fn Journal.open(folder: Folder) -> Journal? {
+  file = folder.open(:journal) catch io.Error { reason: :missing, .. } { return none }
   summary = read_summary(file) else fail Damaged.journal
   if not summary.belongs_in(folder) { fail Damaged.stray_journal }
   Journal { file, summary }
@@ -74,11 +75,11 @@ pub fn Journal.open(folder: Path) -> Journal? {
 
 // A journal only has the blocks that changed, so it needs the files from just before or after its
 // edit. Restoring a backup can leave it beside others.
-fn Summary.belongs_in(self, folder: Path) -> Bool {
+fn Summary.belongs_in(self, folder: Folder) -> Bool {
   origin = @origin else return true
 
   // Lost or damaged labels don't speak against it, and it will replace them.
-  if not io.exists(files.labels_path(folder)) { return true }
+  if not folder.has(:labels) { return true }
   found = Head.load(folder) catch Damaged { return true }
   found.index_checksum == origin.index_checksum or found.index_checksum == @head.index_checksum
 }
@@ -96,30 +97,29 @@ pub fn Journal.catalog(self) -> Catalog {
 }
 
 // Copies a committed edit into the store's files, if there is one. The caller holds the lock.
-pub fn apply(folder: Path) {
+pub fn apply(folder: Folder) {
   // If it succeeds, no journal is left for the next edit to overwrite.
-  claim if succeeds { Journal.open(folder) returned none or io.remove returned _ }
+  claim if succeeds { Journal.open returned none or io.Folder.remove returned _ }
 
   // The journal stays until the blocks are synced, and the index and the labels are saved.
-  claim before io.remove(_, _) {
-    io.File.sync returned _ and io.save.calls.size == 2 and io.save never failed
+  claim before io.Folder.remove(_, _, _) {
+    io.File.sync returned _ and Folder.save.calls.size == 2 and Folder.save never failed
   }
 
   // Those two saves are the journal's own index and labels, each under its own name.
-  claim before io.remove(removed, _) {
-    removed == files.journal_path(folder)
-      and any Journal.open(from) returned opened {
-        from == folder
-          and opened is some(pending)
-          and is_saved(files.index_path(folder), pending.summary.encoded_index)
-          and is_saved(files.labels_path(folder), pending.summary.head.encode())
+  claim before io.Folder.remove(_, removed, _) {
+    removed == StoreFile.journal.name
+      and any Journal.open(_) returned opened {
+        opened is some(pending)
+          and is_saved(:index, pending.summary.encoded_index)
+          and is_saved(:labels, pending.summary.head.encode())
       }
   }
 
   // Each of its blocks is written where that index says, with its checksum, before the sync.
   claim before io.File.sync(synced) {
-    (any io.open_to_write(path, _, _) returned file {
-      path == files.blocks_path(folder) and file.name == synced.name
+    (any Folder.open_to_write(_, which) returned file {
+      which == :blocks and file.name == synced.name
     })
       and any Journal.open(_) returned opened {
         opened is some(pending)
@@ -152,7 +152,7 @@ pub fn apply(folder: Path) {
 
   // This also syncs the folder. The journal's writer may have been killed before it did that, and
   // no block may be overwritten while a power cut could still take the journal away.
-  blocks = io.open_to_write(files.blocks_path(folder))
+  blocks = folder.open_to_write(:blocks)
 
   // If an earlier try's sync failed, the part that it added to the file can stay lost even when
   // it's written again. Cutting that part off makes the system allocate it afresh.
@@ -169,9 +169,9 @@ pub fn apply(folder: Path) {
 
   blocks.resize(index.end())
   blocks.sync()
-  io.save(files.index_path(folder), journal.summary.encoded_index)
-  io.save(files.labels_path(folder), journal.summary.head.encode())
-  io.remove(files.journal_path(folder))
+  folder.save(:index, journal.summary.encoded_index)
+  folder.save(:labels, journal.summary.head.encode())
+  folder.opened.remove(StoreFile.journal.name)
 }
 
 spec fn is_written(blocks: io.File, location: Location?) -> Bool {
@@ -182,6 +182,6 @@ spec fn is_written(blocks: io.File, location: Location?) -> Bool {
   }
 }
 
-spec fn is_saved(path: Path, contents: [u8]) -> Bool {
-  any io.save(to, saved, durable) returned _ { to == path and saved == contents and durable }
+spec fn is_saved(file: StoreFile, contents: [u8]) -> Bool {
+  any Folder.save(_, to, saved) returned _ { to == file and saved == contents }
 }

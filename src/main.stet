@@ -10,6 +10,7 @@ import ./cut
 import ./exports
 import ./files
 import ./fold
+import ./folder { FolderError }
 import ./geometry { BlockSide, Coordinate, Grid, OutsideGrid, Point, Region, Side, Span }
 import ./imports
 import ./labels { Label, LabelError, Name }
@@ -26,7 +27,7 @@ import ./strokes
 // A command has no other way to change a file.
 claim never uses files except [
   files.read,
-  io.lock,
+  io.Folder.lock,
   exports.save,
   store.create,
   store.change_labels,
@@ -49,7 +50,10 @@ claim never uses files except [
   io.File.write_at,
   io.File.resize,
   io.File.sync,
+  file_changes.with_uncommitted_file_in,
+  file_changes.write_from,
   file_changes.Writer.add,
+  file_changes.PendingFile.commit,
 ]
 
 // Keeps a label for every cube of a fossil scan, in the folder STORE.
@@ -174,13 +178,14 @@ fn run(folder: Path, command: Command) {
 }
 
 fn main() -> u8 {
-  claim io.Folder.open_or_create.calls.size + io.Folder.open_to_edit.calls.size <= 1
+  // This counts `open_or_create` too, which calls it.
+  claim io.Folder.open_to_edit.calls.size + io.Folder.open_to_read.calls.size <= 1
 
   options = cli.read<Options>("fossil") catch e { return cli.report(e) }
   run(options.store.path(), options.command) catch e {
     return io.report(
       match e {
-        LabelError(_) | store.FolderError(_) | OutsideGrid(_) | cut.Missed(_) => refused
+        LabelError(_) | FolderError(_) | OutsideGrid(_) | cut.Missed(_) => refused
         exports.InStore(_) | matching.Ambiguous(_) => refused
         strokes.BadLine(_) | nrrd.Malformed(_) => bad_input
         files.Damaged(_) | audit.Mismatch(_) | io.Error(_) => storage_failed

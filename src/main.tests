@@ -46,6 +46,8 @@ test "labels are added, merged and listed" with scenarios {
 test "a store is only made in an empty folder" with scenarios {
   with_machine(() => {
     expect_failure("volumes", 1, "there's no store in that folder")
+    write_file("notes", "")
+    expect run_command("notes add skull").exit_code == 1
     expect run_command("scan create 0 1 1").exit_code == 2
     _ = fossil("create 1000000 1000000 1000000")
     expect_failure("create 1 1 1", 1, "a new store needs an empty folder")
@@ -1135,13 +1137,13 @@ fn Switch.make(self) {
   })
 }
 
-// Switches stores before each of the command's file operations but the first.
-fn expect_to_stay_put(arguments: Str, input: Str, other: Backup) {
+// Switches stores before each of the command's file operations, once it has opened the folder.
+fn expect_to_stay_put(arguments: Str, input: Str, other: Backup, to_open: Int = 1) {
   before = files_in("scan")
   undisturbed = run_command(arguments, input: input)
   after = files_in("scan")
   switch = each(Switch.all)
-  var operation = 2
+  var operation = to_open + 1
   loop {
     switch.prepare(before, other)
     (outcome, some(_)) = sim.pause_at_file_operation(
@@ -1156,7 +1158,7 @@ fn expect_to_stay_put(arguments: Str, input: Str, other: Backup) {
     operation += 1
   }
 
-  expect undisturbed.exit_code == 0 and operation > 2
+  expect undisturbed.exit_code == 0 and operation > to_open + 1
 }
 
 test "a command finishes in the store where it began, and leaves the other alone" with scenarios {
@@ -1181,7 +1183,40 @@ test "it stays where it began as it applies a waiting journal, or creates a stor
       expect_to_stay_put("scan add claw", "", other)
     } else {
       lose_file("labels")
-      expect_to_stay_put("scan create 1 1 1", "", other)
+
+      // It makes sure of the folder before it opens it.
+      expect_to_stay_put("scan create 1 1 1", "", other, to_open: 6)
     }
+  })
+}
+
+test "a store's files can be links within its folder, but not out of it" with scenarios {
+  with_store(() => {
+    paint_merged_sample()
+    name = each("labels", "index", "blocks")
+    target = each("kept/it", "./kept/../it", "../scan/it", "/here/scan/it", "../outside")
+    by_hand(() => {
+      io.make_folders("scan/kept")
+      io.rename(
+        "scan/{name}",
+        system.any_path(if target[0] == '/' { target } else { "scan/{target}" }),
+      )
+      file_details.make_symlink(system.any_path(target), "scan/{name}")
+    })
+
+    if target == "../outside" {
+      expect_failure("fold", 3, "\"scan/{name}\": access is denied")
+    } else {
+      expect fossil("fold") == "folded 4 blocks, 0 left\n" and fossil("check").starts_with("ok")
+      expect by_hand(() => file_details.link_target("scan/{name}")) == target.bytes
+    }
+  })
+}
+
+test "the first paint makes the file that a link within its folder leads to" with scenarios {
+  with_store(() => {
+    by_hand(() => file_details.make_symlink("cubes", "scan/blocks"))
+    paint_merged_sample()
+    expect not contents_of("scan/cubes").is_empty()
   })
 }

@@ -7,89 +7,74 @@ import io
 import ./block { Block }
 import ./catalog { Catalog }
 import ./files { Damaged, Head }
+import ./folder { Folder, FolderError }
 import ./geometry { BlockId, Grid }
 import ./index { Location, is_in, lists }
 import ./journal { Journal }
 import ./labels { Label, Labels, Name, is_swap, rock, same_numbers, volumes_follow }
 import ./space { FreeSpace }
 
-pub type FolderError = no_store | not_empty
-
-pub FolderError is Shown {
-  fn text(self) -> LogLine {
-    match self {
-      :no_store => "there's no store in that folder"
-      :not_empty => "a new store needs an empty folder"
-    }
-  }
-}
-
-pub fn create(folder: Path, grid: Grid) {
-  io.make_folders(folder)
-  _lock = io.lock("{folder}/")
-  if not io.list_names(folder).all(name => file_trees.is_unfinished(name)) {
+pub fn create(path: Path, grid: Grid) {
+  folder = Folder.open_or_create(path)
+  _lock = folder.opened.lock()
+  if not folder.opened.list_names().all(name => file_trees.is_unfinished(name)) {
     fail FolderError.not_empty
   }
 
-  io.save(files.labels_path(folder), Head.new(grid).encode())
-}
-
-fn lock_store(folder: Path, is_shared: Bool) -> io.Lock {
-  if not files.has_store(folder) { fail FolderError.no_store }
-  io.lock("{folder}/", shared: is_shared)
+  folder.save(:labels, Head.new(grid).encode())
 }
 
 // Takes the lock, and finishes any edit that was interrupted after its commit.
-fn lock_to_edit(folder: Path) -> io.Lock {
-  claim before journal.apply(_) { io.lock(shared: false) returned _ }
-  claim if succeeds { journal.apply(folder) returned _ }
+fn lock_to_edit(folder: Folder) -> io.Lock {
+  claim before journal.apply(_) { io.Folder.lock(shared: false) returned _ }
+  claim if succeeds { journal.apply returned _ }
 
-  lock = lock_store(folder, is_shared: false)
+  lock = folder.opened.lock()
   journal.apply(folder)
   lock
 }
 
 // Returns none if the store's blocks have never been edited.
-fn read_index(folder: Path, head: Head) -> List<u8>? {
-  if head.index_checksum is none and not io.exists(files.index_path(folder)) { return none }
-  io.read(files.index_path(folder))
+fn read_index(folder: Folder, head: Head) -> List<u8>? {
+  if head.index_checksum is none and not folder.has(:index) { return none }
+  folder.read(:index)
 }
 
 // Labels from an older backup pass their own checksum, and only the index shows that they're stale.
-fn load_current_head(folder: Path) -> Head {
+fn load_current_head(folder: Folder) -> Head {
   head = Head.load(folder)
   if read_index(folder, head) is some(encoded) { head.check_index(encoded) }
   head
 }
 
-pub fn read_labels(folder: Path) -> Labels {
-  claim never uses files except [files.read, io.lock]
+pub fn read_labels(path: Path) -> Labels {
+  claim never uses files except [files.read, io.Folder.lock]
 
-  _lock = lock_store(folder, is_shared: true)
+  folder = Folder.open_to_read(path)
+  _lock = folder.opened.lock(shared: true)
   if Journal.open(folder) is some(pending) { return pending.summary.head.labels }
   load_current_head(folder).labels
 }
 
 // This replaces one small file. It reads no block, and only takes the index's checksum.
-pub fn change_labels<T: Owned, E>(folder: Path, change: fn(edit Labels) -> T fails E) -> T {
+pub fn change_labels<T: Owned, E>(path: Path, change: fn(edit Labels) -> T fails E) -> T {
   // It starts from the last commit, and changes the store by one save, which is durable.
-  claim before load_current_head(_) { lock_to_edit(folder) returned _ }
-  claim before Head.change_labels(head, _) { last load_current_head(folder) returned head }
-  claim never uses files except [files.read, lock_to_edit, io.save]
-  claim if succeeds {
-    last io.save(path, _, durable) returned _ and path == files.labels_path(folder) and durable
-  }
+  claim before load_current_head(_) { lock_to_edit returned _ }
+  claim before Head.change_labels(head, _) { last load_current_head returned head }
+  claim never uses files except [files.read, Folder.open_to_edit, lock_to_edit, Folder.save]
+  claim if succeeds { last Folder.save(_, file, _) returned _ and file == :labels }
 
   // What it saves is what `change` made.
   claim if succeeds {
-    last io.save(_, saved, _) returned _
+    last Folder.save(_, _, saved) returned _
       and any Head.change_labels(changed, _) returned _ { saved == changed.encode() }
   }
 
+  folder = Folder.open_to_edit(path)
   _lock = lock_to_edit(folder)
   var head = load_current_head(folder)
   answer = head.change_labels(change)
-  io.save(files.labels_path(folder), head.encode())
+  folder.save(:labels, head.encode())
   answer
 }
 
@@ -97,11 +82,8 @@ pub fn change_labels<T: Owned, E>(folder: Path, change: fn(edit Labels) -> T fai
 // never writes, and works on a full disk.
 pub type Snapshot { pub readonly catalog: Catalog, blocks: io.File?, pending: Journal? }
 
-fn Snapshot.load(folder: Path) -> Snapshot {
-  blocks: io.File? = io.open(files.blocks_path(folder)) catch io.Error { reason: :missing, .. } {
-    none
-  }
-
+fn Snapshot.load(folder: Folder) -> Snapshot {
+  blocks: io.File? = folder.open(:blocks) catch io.Error { reason: :missing, .. } { none }
   if Journal.open(folder) is some(pending) {
     return Snapshot { catalog: pending.catalog(), blocks, pending }
   }
@@ -150,17 +132,18 @@ fn Snapshot.read_stored(self, id: BlockId, location: Location) -> Block {
 pub type Reading { lock: io.Lock, pub readonly snapshot: Snapshot }
 
 // This is for a caller that writes a file of its own as it reads, which `read` doesn't allow.
-pub fn start_reading(folder: Path) -> Reading {
-  claim never uses files except [files.read, io.lock]
+pub fn start_reading(path: Path) -> Reading {
+  claim never uses files except [files.read, io.Folder.lock]
 
-  lock = lock_store(folder, is_shared: true)
+  folder = Folder.open_to_read(path)
+  lock = folder.opened.lock(shared: true)
   Reading { lock, snapshot: Snapshot.load(folder) }
 }
 
-pub fn read<E>(folder: Path, look: fn(Snapshot) fails E) {
-  claim never uses files except [files.read, io.lock]
+pub fn read<E>(path: Path, look: fn(Snapshot) fails E) {
+  claim never uses files except [files.read, io.Folder.lock]
 
-  reading = start_reading(folder)
+  reading = start_reading(path)
   look(reading.snapshot)
 }
 
@@ -336,27 +319,27 @@ pub spec fn was_replaced(id: Int) -> Bool {
 }
 
 // Makes all of the edit or none of it. If `work` fails, the store is as it was.
-pub fn edit_blocks<T: Owned, E>(folder: Path, work: fn(edit Transaction) -> T fails E) -> T {
+pub fn edit_blocks<T: Owned, E>(path: Path, work: fn(edit Transaction) -> T fails E) -> T {
   // It starts from the last commit, and changes the store only by way of the journal.
-  claim before file_changes.save_by_writer(_, _, _) { lock_to_edit(folder) returned _ }
+  claim before Folder.save_by_writer(_, _, _) { lock_to_edit returned _ }
   claim never uses files except [
     files.read,
-    io.lock,
-    file_changes.save_by_writer,
+    Folder.open_to_edit,
+    io.Folder.lock,
+    Folder.save_by_writer,
     file_changes.Writer.add,
     journal.apply,
   ]
 
   // It succeeds just when the journal has been saved durably.
-  claim before file_changes.save_by_writer(path, durable, _) {
-    path == files.journal_path(folder) and durable
-  }
+  claim before Folder.save_by_writer(_, file, _) { file == :journal }
+  claim succeeds == Folder.save_by_writer returned _
+  claim if succeeds { file_changes.PendingFile.commit returned _ }
 
-  claim succeeds == file_changes.save_by_writer returned _
-
+  folder = Folder.open_to_edit(path)
   _lock = lock_to_edit(folder)
   var answer: T? = none
-  file_changes.save_by_writer(files.journal_path(folder), (edit out) => {
+  folder.save_by_writer(:journal, (edit out) => {
     snapshot = Snapshot.load(folder)
     space = FreeSpace.around(snapshot.catalog.index.extents()) else fail Damaged.index
     end = snapshot.catalog.index.end()

@@ -130,7 +130,7 @@ test "a damaged journal is reported, and kept" {
 test "an index whose blocks share bytes isn't edited, even with a good checksum" {
   create_sample()
   set_cubes([1, 1, 0, 0, 1, 1, 0, 0])
-  snapshot = Snapshot.load("scan")
+  snapshot = Snapshot.load(Folder.open_to_read("scan"))
   good = snapshot.catalog
   var forged = copy good.index
   forged.add(1, [], good.index.locations[0])

@@ -1,0 +1,125 @@
+// A store's folder, which a command opens once. It keeps that same folder even if it's moved, or
+// its path comes to lead to another.
+
+import file_changes { SaveOptions, Writer }
+import file_details
+import io
+import system { Disk }
+import unix { FileInfo }
+
+pub type Folder { pub readonly opened: io.Folder, path: Path }
+
+pub type StoreFile = labels | index | blocks | journal
+
+pub type FolderError = no_store | not_empty
+
+pub FolderError is Shown {
+  fn text(self) -> LogLine {
+    match self {
+      :no_store => "there's no store in that folder"
+      :not_empty => "a new store needs an empty folder"
+    }
+  }
+}
+
+pub fn Folder.open_or_create(path: Path) -> Folder {
+  Folder { opened: io.Folder.open_or_create(path), path }
+}
+
+pub fn Folder.open_to_read(path: Path) -> Folder {
+  find_store(path, () => io.Folder.open_to_read(path))
+}
+
+pub fn Folder.open_to_edit(path: Path) -> Folder {
+  find_store(path, () => io.Folder.open_to_edit(path))
+}
+
+// A store that has lost some of its files is still a store.
+fn find_store(path: Path, open: fn() -> io.Folder fails io.Error) -> Folder {
+  opened = open() catch io.Error { reason: :missing | :not_folder, .. } {
+    fail FolderError.no_store
+  }
+
+  folder = Folder { opened, path }
+  if not StoreFile.all.any(file => folder.has(file)) { fail FolderError.no_store }
+  folder
+}
+
+pub fn Folder.has(self, file: StoreFile) -> Bool { @opened.exists(file.name) }
+pub fn Folder.size_of(self, file: StoreFile) -> Int? { @opened.stat(@locate(file))?.size }
+pub fn Folder.read(self, file: StoreFile) -> List<u8> { @opened.read(@locate(file)) }
+pub fn Folder.open(self, file: StoreFile) -> io.File { @opened.open(@locate(file)) }
+
+pub fn Folder.open_to_write(self, file: StoreFile) -> io.File {
+  claim if succeeds {
+    any io.Folder.open_to_write(_, name, _, _, _) returned opened {
+      Folder.locate(_, file) returned name and opened.name == result.name
+    }
+  }
+
+  @opened.open_to_write(@locate(file))
+}
+
+pub fn Folder.save(self, file: StoreFile, contents: [u8]) {
+  claim if succeeds {
+    last io.Folder.save(_, name, saved, _, durable) returned _
+      and Folder.locate(_, file) returned name
+      and saved == contents
+      and durable
+  }
+
+  @opened.save(@locate(file), contents)
+}
+
+// Saves what `fill` writes, or nothing if it fails. The library only has this for a path.
+pub fn Folder.save_by_writer<E>(self, file: StoreFile, fill: fn(edit Writer) fails E | io.Error) {
+  claim before file_changes.with_uncommitted_file_in(_, name, _, _) {
+    Folder.locate(_, file) returned name
+  }
+
+  name = @locate(file)
+  file_changes.with_uncommitted_file_in(@opened, name, SaveOptions { mode: 0o666 }, pending => {
+    // Dropping this would close the file, which is `pending`'s, so `into_id` hands it back.
+    draft = io.File.of(pending.file.into_owner(), @opened.name_of(name))
+    file_changes.write_from(draft, 0, fill) catch e {
+      _ = draft.into_handle().into_id()
+      fail e
+    }
+
+    _ = draft.into_handle().into_id()
+    pending.commit()
+  })
+}
+
+// Returns a file's path from this folder. It may be a link, which an io.Folder wouldn't follow.
+fn Folder.locate(self, file: StoreFile) -> Text {
+  claim if succeeds {
+    result == file.name or Folder.follow(_, file) returned result
+  }
+
+  if @opened.stat(file.name)?.kind == :link { @follow(file) } else { file.name }
+}
+
+// Fails if the link leads out of this folder, as it seems to once `path` names another.
+fn Folder.follow(self, link: StoreFile) -> Text {
+  match (Disk.real_path(link.path_in(@path)), FileInfo.real_path_of(@opened.handle)) {
+    (:ok(target), :ok(home)) => {
+      target.strip_prefix("{home}/") else fail @opened.error(link.name, :denied)
+    }
+    // Its file may be yet to be made.
+    (:failed(:missing), _) => {
+      system.decode_file_name(file_details.link_target_in(@opened, link.name))
+    }
+    (:failed(reason), _) | (_, :failed(reason)) => fail @opened.error(link.name, reason)
+  }
+}
+
+// A path made with `@name` would count as data, and some links wouldn't be followed.
+fn StoreFile.path_in(self, folder: Path) -> Path {
+  match self {
+    :labels => "{folder}/labels"
+    :index => "{folder}/index"
+    :blocks => "{folder}/blocks"
+    :journal => "{folder}/journal"
+  }
+}
