@@ -358,6 +358,49 @@ test "files from other tools are imported, and their values matched by name" wit
   })
 }
 
+// Returns Segment lines for the values from 1 up.
+fn segments_for(names: [Str]) -> Text {
+  var lines = ""
+  for i, name in names {
+    lines.add("Segment{i}_LabelValue:={i + 1}\nSegment{i}_Name:={name}\n")
+  }
+
+  lines
+}
+
+test "two ribs that are imported in a box each don't become one" with scenarios {
+  with_machine(() => {
+    write_file("left.nrrd", text_file("1 1 1", "1", segments_for(["rib", "rib"])))
+    write_file("right.nrrd", text_file("3 1 1", "2 2 2", segments_for(["rib", "rib"])))
+    _ = fossil("create 4 1 1")
+    expect fossil("import left.nrrd") == "1\t1\trib\n"
+    shared = "the name rib is shared, and no label has both it and the number 2"
+    expect_failure("import right.nrrd --at 1,0,0", 1, shared)
+
+    expect fossil("add rib") == "2\n"
+    expect fossil("import right.nrrd --at 1,0,0") == "2\t2\trib\n"
+    expect fossil("slice z 0") == "1 2 2 2\n"
+  })
+}
+
+test "a box with one rib doesn't give its cubes to another" with scenarios {
+  with_machine(() => {
+    segments = segments_for(["skull", "rib", "rib"])
+    write_file("whole.nrrd", text_file("4 1 1", "2 3 3 3", segments))
+    write_file("box.nrrd", text_file("1 1 1", "2", segments))
+    _ = fossil("create 4 1 1")
+    expect fossil("import whole.nrrd") == "2\t1\trib\n3\t2\trib\n"
+    before = back_up()
+    shared = "the name rib is shared, and no label has both it and the number 3"
+    expect_failure("import box.nrrd", 1, shared)
+    expect back_up() == before
+
+    _ = fossil("renumber 2 3")
+    _ = fossil("renumber 1 2")
+    expect fossil("import box.nrrd") == "2\t2\trib\n" and fossil("slice z 0") == "2 3 3 3\n"
+  })
+}
+
 test "an import that fails changes no file" with scenarios {
   with_store(() => {
     paint_merged_sample()
