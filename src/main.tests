@@ -359,7 +359,7 @@ test "files from other tools are imported, and their values matched by name" wit
 }
 
 // Returns Segment lines for the values from 1 up.
-fn segments_for(names: [Str]) -> Text {
+fn segments_for(names: [Text]) -> Text {
   var lines = ""
   for i, name in names {
     lines.add("Segment{i}_LabelValue:={i + 1}\nSegment{i}_Name:={name}\n")
@@ -398,6 +398,33 @@ test "a box with one rib doesn't give its cubes to another" with scenarios {
     _ = fossil("renumber 2 3")
     _ = fossil("renumber 1 2")
     expect fossil("import box.nrrd") == "2\t2\trib\n" and fossil("slice z 0") == "2 3 3 3\n"
+  })
+}
+
+type Bone = Int where 1 <= it <= 4
+
+// This knows nothing of the rules for matching. Each piece has two cubes, and a row of its own.
+test "a scan's bones stay apart and whole" (is_rib: [Bool; 4], pieces: [(Bone, Bone); 4])
+    with scenarios {
+  with_machine(() => {
+    segments = segments_for(is_rib.map(it => if it { "rib" } else { "claw" }))
+    _ = fossil("create 2 4 1")
+    var placed = List<(Bone, Int)>()
+    for row, (left, right) in pieces {
+      write_file("in.nrrd", text_file("2 1 1", "{left} {right}", segments))
+      before = back_up()
+      outcome = run_command("scan import in.nrrd --at 0,{row},0")
+      if outcome.exit_code == 0 {
+        found = fossil("slice z 0 --rows {row}").words().map(number_in)
+        placed.extend([(left, found[0]), (right, found[1])])
+      } else {
+        expect outcome.exit_code == 1 and row > 0 and back_up() == before
+      }
+    }
+
+    for (bone, label) in placed {
+      expect placed.all(((other, its_label)) => (other == bone) == (its_label == label))
+    }
   })
 }
 

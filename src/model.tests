@@ -212,14 +212,16 @@ fn File.name_of(self, value: Int) -> Text {
 fn Model.import(edit self, file: File) -> Text? {
   var values = @values_in(file), after = copy self, chosen = [0; 6], printed = ""
   occurring = [1, 2, 3, 4, 5].filter(value => values.has(value))
+  listed = [1, 2, 3, 4, 5].filter(value => values.has(value) or file.titles[value] != :unnamed)
   for value in occurring {
     name = file.name_of(value)
+    sharing = listed.filter(other => file.name_of(other) == name)
     namesakes = @labels.filter(label => label != 0 and @names[label] == name)
     chosen[value] = if namesakes.is_empty() {
       after.add(name)
-    } else if namesakes.size == 1 and occurring.count(other => file.name_of(other) == name) == 1 {
+    } else if namesakes.size == 1 and sharing.size == 1 {
       namesakes[0]
-    } else if namesakes.has(value) {
+    } else if sharing.all(other => namesakes.has(other)) {
       value
     } else {
       return none
