@@ -17,6 +17,8 @@ None.
 10. A renumber changes one label's number. Every label keeps its name, its cubes and its volume.
 11. A renumber happens completely or not at all, even if it's killed.
 12. An edit changes only the store in which it began.
+13. Where a file gives one name to several values, none of them goes to an existing label with
+    another number.
 
 ## Other rules that a user would notice
 - A side of the grid is at most 1,000,000 cubes, so that every volume fits in 64 bits.
@@ -72,4 +74,5 @@ None.
   and `byteskip` count as the fields with a space. `endian` is ignored where it isn't needed.
 - A segment's name is all that follows `:=`, spaces included, and names have to match exactly.
 - Every Segment name and value is checked, even if the value doesn't occur, and neither line may be
-  repeated. A segment that lacks one of the two, or whose value is 0, names nothing.
+  repeated. A segment that lacks one of the two, or whose value is 0, names nothing. A file that
+  gives two names to one value is malformed, even if that value is 0.

@@ -88,11 +88,17 @@ pipe. **Spacing and orientation aren't kept,** and neither are colors or any oth
 A backslash in a name is written and read as it is, and not as one of NRRD's escapes, so another
 tool may show such a name differently.
 
-Numbers can change their meaning, so each nonzero value that occurs is matched by its name. That's
-the one in its `Segment` lines, or else one like `value 7`. Leaving rock aside:
+Numbers can change their meaning, so a value is matched by its name. That's the one in its `Segment`
+lines, or else one like `value 7`. A file's values are the nonzero ones that occur or that its
+`Segment` lines name. Only those that occur are matched and printed. Leaving rock aside:
 - If no label had the name, the value gets a new label of its own.
-- If just one label has it, and no other value that occurs does, the value goes to that label.
-- Otherwise it goes to the label with both its name and its number, or the import is refused.
+- If just one label and just one of the file's values have the name, it goes to that label.
+- Otherwise it keeps its number, provided that every one of the file's values with that name is the
+  number of a live label with that name. If not, the import is refused, and changes nothing.
+
+`add` and `renumber` get past that refusal. If the file has the ribs 2 and 3, renumber the store's
+ribs to 2 and 3, after adding any that it lacks. **Matching names and numbers are trusted to mean
+the same bones,** so give each rib the number that it has in the file.
 
 Both commands hold one layer of blocks at a time, packed. A grid of 2000 x 1500 x 400 with 300
 labels took about 10 s and 75 MB to import, or 40 s as text, and 5 s and 30 MB to export. With a
@@ -156,8 +162,10 @@ These are proved:
   asking for a label's own number changes nothing.
 - **An import's names.** Each nonzero value in the data is matched to a label with its name, or
   refused, by just the rules under NRRD files. Two values in one file's data never get the same
-  label, and none gets rock. If each value already has a label's number and name, as in a fresh
-  export, it keeps that label and none is added. Finding the values and names is only tested.
+  label, and none gets rock. Where the file gives one name to several values, none goes to an
+  existing label with another number. If each of the file's values already has a label's number and
+  name, as in a fresh export, it keeps that label and none is added. Finding the values and names is
+  only tested.
 - **An import's cubes.** Once the file's cubes have been read, each goes to its place in the store,
   except that an overlay leaves out rock. All other cubes keep their labels. Reading the file and
   writing an export are only tested, and so the whole round trip is too.
@@ -190,6 +198,8 @@ These are proved:
 - NRRD files are tested with every type, encoding and endian, and with damage. An export is tested
   to stay out of the store's folder, and to replace its file whole. test/nrrd.py sends large files
   both ways, against Python's gzip, and slow/nrrd.sh does so with 2000 x 1500 x 400 cubes.
+- Drawn pieces of a scan whose bones share names are imported in turn. No two bones may get one
+  label, and no bone two.
 - Each kind of edit is tested with kills, power cuts and a failing disk at its file operations, and
   beside a second command. That includes `strokes`, an import, a cut of rock, and a renumber to a
   free number or an alias's. Some are also tried as a store's first edit, or on top of a journal

@@ -24,7 +24,7 @@ pub fn put(edit transaction: Transaction, file: io.File, at: Point, is_overlay: 
 
     occurring = find_occurring(Values.new(header, input), box.cube_count())
     names = Map.of(occurring, value => (value, header.name_of(value)))
-    assigned = matching.assign(edit transaction, names)
+    assigned = matching.assign(edit transaction, names, matching.all_values(names, header.names))
 
     var values = Values.new(header, file.reader(start))
     for layers in grid.divide(box.z) {

@@ -12,8 +12,29 @@ pub Ambiguous is Shown {
   }
 }
 
-// Returns each value's label, and adds those that are new.
-pub fn assign(edit transaction: Transaction, names: Map<Value, Name>) -> Map<Value, Label> {
+// Returns all of a file's values: those that occur, and the others that its segments name.
+pub fn all_values(occurring: Map<Value, Name>, segments: Map<Value, Name>) -> Map<Value, Name> {
+  claim every value: Value {
+    result.get(value)
+      == if occurring.has(value) or value == 0 { occurring.get(value) } else { segments.get(value) }
+  }
+
+  var listed = copy occurring
+  for value, name in segments {
+    if value != 0 and not occurring.has(value) { listed[value] = name }
+  }
+
+  listed
+}
+
+// Returns the label of each value in `names`, which are those that occur, and adds the labels that
+// are new. `listed` has all of the file's values.
+pub fn assign(
+  edit transaction: Transaction,
+  names: Map<Value, Name>,
+  listed: Map<Value, Name>,
+) -> Map<Value, Label> {
+  proved require every value, name in names { listed.get(value) == name }
   spec start = (old transaction).catalog().labels
 
   // Each value gets a live label that has its name, and isn't rock.
@@ -34,28 +55,36 @@ pub fn assign(edit transaction: Transaction, names: Map<Value, Name>) -> Map<Val
   // Otherwise it's the label that the rules choose, and it only fails if they choose none.
   claim if succeeds {
     every value, label in result {
-      not start.is_taken(label) or goes_to(start.names(), names, value, label)
+      not start.is_taken(label) or goes_to(start.names(), listed, value, label)
     }
   }
 
-  claim succeeds == every value, name in names { can_match(start.names(), names, value, name) }
+  claim succeeds == every value, name in names { can_match(start.names(), listed, value, name) }
 
   // Two values never become one label.
   claim if succeeds { is_one_to_one(result) }
 
+  // Where the file gives one name to several values, none goes to an existing label with another
+  // number.
+  claim if succeeds {
+    every value, label in result {
+      is_alone(listed, value) or label == value or not start.is_taken(label)
+    }
+  }
+
   // If each value is a label under its own name, as in an export, it stays so, and none is added.
-  claim if every value, name in names { start.name_of(value) == name } {
+  claim if every value, name in listed { start.name_of(value) == name } {
     succeeds and (every value, _ in names { result.get(value) == value }) and every label: Label {
       transaction.catalog().labels.is_taken(label) == start.is_taken(label)
     }
   }
 
   existing = transaction.catalog().labels.names()
-  prove every value, name in names {
-    if start.name_of(value) == name { goes_to(existing, names, value, value) }
+  prove if every value, name in listed { start.name_of(value) == name } {
+    every value, _ in names { goes_to(existing, listed, value, value) }
   }
 
-  matched = match_existing(existing, names)
+  matched = match_existing(existing, names, listed)
   prove every _, label in matched { start.is_taken(label) }
   unmatched = left_out(names, matched)
   added = transaction.add_labels(unmatched.map(value => names[value]))
@@ -95,33 +124,53 @@ fn with_pairs(
 }
 
 // Leaves out the values that need a new label.
-fn match_existing(labels: Map<Label, Name>, values: Map<Value, Name>) -> Map<Value, Label> {
-  claim succeeds == every value, name in values { can_match(labels, values, value, name) }
+fn match_existing(
+  labels: Map<Label, Name>,
+  values: Map<Value, Name>,
+  listed: Map<Value, Name>,
+) -> Map<Value, Label> {
+  proved require every value, name in values { listed.get(value) == name }
+
+  claim succeeds == every value, name in values { can_match(labels, listed, value, name) }
   claim if succeeds {
     every value, name in values { result.has(value) == is_used(labels, name) }
   }
 
   claim if succeeds {
-    every value, label in result { goes_to(labels, values, value, label) }
+    every value, label in result { goes_to(labels, listed, value, label) }
   }
 
   claim if succeeds { is_one_to_one(result) }
 
   labels_named = by_name(labels)
-  values_named = by_name(values)
+  values_named = by_name(listed)
+  strays = find_strays(labels, listed)
   var matched = Map<Value, Label>()
   for value, name in values {
     bearers = labels_named.get(name) else continue
     matched[value] = if bearers.is_one() and values_named[name].is_one() {
       bearers.lowest
-    } else if labels.get(value) == name {
-      value
+    } else if strays.get(name) is some(stray) {
+      fail Ambiguous { value: stray, name }
     } else {
-      fail Ambiguous { value, name }
+      value
     }
   }
 
   matched
+}
+
+// Returns each name's first value that isn't the number of a label with that name, if it has one.
+fn find_strays(labels: Map<Label, Name>, listed: Map<Value, Name>) -> Map<Name, Value> {
+  claim every value, name in listed { labels.get(value) == name or result.has(name) }
+  claim every name, value in result { listed.get(value) == name and labels.get(value) != name }
+
+  var strays = Map<Name, Value>()
+  for value, name in listed {
+    if labels.get(value) != name and not strays.has(name) { strays[name] = value }
+  }
+
+  strays
 }
 
 spec fn is_one_to_one(chosen: Map<Value, Label>) -> Bool {
@@ -138,7 +187,8 @@ spec fn is_alone(names: Map<u32, Name>, number: u32) -> Bool {
   every other, name in names { other == number or names.get(number) != name }
 }
 
-// They have the same name, and either the same number, or else no namesakes.
+// They have the same name. Either neither has a namesake, or else they have the same number, and
+// every value with that name is the number of a label with it.
 spec fn goes_to(
   labels: Map<Label, Name>,
   values: Map<Value, Name>,
@@ -147,7 +197,9 @@ spec fn goes_to(
 ) -> Bool {
   values.has(value)
     and labels.get(label) == values.get(value)
-    and (label == value or (is_alone(labels, label) and is_alone(values, value)))
+    and ((is_alone(labels, label) and is_alone(values, value))
+      or (label == value
+        and every other, name in values { values.get(value) != name or labels.get(other) == name }))
 }
 
 spec fn can_match(

@@ -5,7 +5,8 @@ import ./geometry { Grid }
 with Fs, Disk, FileInfo, FileControl = FakeDisk.new()
 
 // The store has 1 skull, 2 rib and 3 rib. The number 4 is free, and 5 is an alias that was a claw.
-fn labels_for(names: [(Value, Name)]) -> List<Label> {
+// The file names the `absent` values too, but has no cube of them.
+fn labels_for(names: [(Value, Name)], absent: [(Value, Name)] = []) -> List<Label> {
   io.remove_tree("scan")
   store.create("scan", Grid { x: 1, y: 1, z: 1, block_side: 1 })
   store.change_labels("scan", (edit labels) => {
@@ -15,8 +16,11 @@ fn labels_for(names: [(Value, Name)]) -> List<Label> {
 
   store.edit_blocks("scan", _ => {})
   store.change_labels("scan", (edit labels) => labels.merge(5, 1))
-  assigned =
-    store.edit_blocks("scan", (edit transaction) => assign(edit transaction, Map.of_pairs(names)))
+  occurring = Map.of_pairs(names)
+  assigned = store.edit_blocks("scan", (edit transaction) => {
+    assign(edit transaction, occurring, all_values(occurring, Map.of_pairs(absent)))
+  })
+
   names.map(((value, _)) => assigned[value])
 }
 
@@ -37,4 +41,18 @@ test "a name that's shared goes by number too" {
   expect labels_for([(1, "rib")]) fails Ambiguous { value: 1, name: "rib" }
   expect labels_for([(2, "rib"), (4, "rib")]) fails Ambiguous { value: 4, name: "rib" }
   expect labels_for([(1, "skull"), (5, "skull")]) fails Ambiguous { value: 5, name: "skull" }
+}
+
+test "a value that's named but doesn't occur still shares its name" {
+  expect labels_for([(3, "rib")], absent: [(2, "rib")]) == [3]
+  other = each(u32(1), 4, 5)
+  expect labels_for([(3, "rib")], absent: [(other, "rib")]) fails Ambiguous { name: "rib", .. }
+  expect labels_for([(9, "skull")], absent: [(1, "skull")]) fails Ambiguous { value: 9, .. }
+  expect labels_for([(1, "skull")], absent: [(5, "skull")]) fails Ambiguous { value: 5, .. }
+}
+
+test "but it gets no label, and matters neither to other names nor if it's 0" {
+  expect labels_for([(9, "tooth")], absent: [(1, "tooth")]) == [4]
+  expect labels_for([(9, "skull")], absent: [(0, "skull"), (7, "rib"), (8, "rib")]) == [1]
+  expect labels_for([(3, "rib")], absent: [(0, "rib")]) == [3]
 }
