@@ -4,6 +4,7 @@ import bytes
 import file_changes
 import file_trees
 import io
+import system { Stdout }
 import ./block { Block }
 import ./catalog { Catalog }
 import ./files { Damaged, Head }
@@ -142,6 +143,9 @@ pub fn start_reading(path: Path) -> Reading {
 
 pub fn read<E>(path: Path, look: fn(Snapshot) fails E) {
   claim never uses files except [files.read, io.Folder.lock]
+
+  // What reads the output may be waiting to edit, so nothing is printed while the store is held.
+  claim never uses Stdout
 
   reading = start_reading(path)
   look(reading.snapshot)
@@ -335,6 +339,9 @@ pub fn edit_blocks<T: Owned, E>(path: Path, work: fn(edit Transaction) -> T fail
   claim before Folder.save_by_writer(_, file, _) { file == :journal }
   claim succeeds == Folder.save_by_writer returned _
   claim if succeeds { file_changes.PendingFile.commit returned _ }
+
+  // Like `read`, it prints nothing while the store is held.
+  claim never uses Stdout
 
   folder = Folder.open_to_edit(path)
   _lock = lock_to_edit(folder)

@@ -3,6 +3,7 @@
 import contextlib
 import os
 import subprocess
+import time
 
 PROGRAM = os.environ["PROGRAM"]
 HUNG = 20  # seconds
@@ -23,9 +24,41 @@ def started(command, **streams):
             child.kill()
 
 
+def full_pipe():
+    reader, writer = os.pipe()
+    os.set_blocking(writer, False)
+    with contextlib.suppress(BlockingIOError):
+        while True:
+            os.write(writer, bytes(4096))
+    os.set_blocking(writer, True)
+    return open(reader, "rb"), open(writer, "wb")
+
+
 fossil("create 512 512 512")
 fossil("add skull jaw")
 fossil("paint 1 box 0-511 0-511 0-511")
+
+# Only a slice or an export may keep an edit waiting while nobody reads its output or its errors.
+fossil("export corner.nrrd --box 0,0,0")
+for command, exit_code in [
+    ("check", 0),
+    ("blocks", 0),
+    ("blocks 1", 0),
+    ("blocks 99", 1),
+    ("volumes", 0),
+    ("add claw", 0),
+    ("merge 1 1", 1),
+    ("fold", 0),
+    ("cut 1 tip --through 511,511,510 --toward 1,1,1", 0),
+    ("import corner.nrrd", 0),
+]:
+    reader, writer = full_pipe()
+    with started(command, stdout=writer, stderr=writer) as child:
+        writer.close()
+        time.sleep(0.5)
+        fossil("paint 2 box 9 9 9")
+        assert child.poll() is None, command
+        assert reader.read().endswith(b"\n") and child.wait() == exit_code, command
 
 # A loop over `blocks` can paint, and gets the list from before its first paint.
 before = fossil("blocks 1")
