@@ -47,7 +47,8 @@ None.
 - A command begins when it opens the store's folder, before it waits its turn. It finishes there even
   if the folder is moved or a link to it is repointed, though it may exit with 3 if the store's own
   files are links.
-- Commands on one store wait their turn, and an edit waits for a slice or an export to finish.
+- Commands on one store wait their turn, and an edit waits for a slice or an export to finish. No
+  other command prints until it has let go of the store, so `blocks` keeps its list in memory.
 - An edit that reached the journal has succeeded. If the disk then fails, it warns and exits with 0,
   reads see the edit, and the next edit finishes applying it.
 - An edit that was killed, or that exited with 3, may have happened, but only as a whole.

@@ -125,6 +125,17 @@ fn paint_strokes(folder: Path, in_order: [Stroke]) {
   store.edit_blocks(folder, (edit transaction) => paint.paint(edit transaction, in_order))
 }
 
+// The lines before a damaged block are printed too.
+fn print_blocks(folder: Path, label: Label?) {
+  var lines = ""
+  store.read(folder, snapshot => reports.blocks(snapshot, label, edit lines)) catch e {
+    io.with_stdout(add => add(lines))
+    fail e
+  }
+
+  io.with_stdout(add => add(lines))
+}
+
 fn run(folder: Path, command: Command) {
   match command {
     :create(x, y, z, options) => store.create(folder, Grid { x, y, z, block_side: options.block })
@@ -159,13 +170,12 @@ fn run(folder: Path, command: Command) {
     }
     :slice(axis, at, window) => {
       layer = Slice { axis, at, columns: window.columns, rows: window.rows }
-      store.read(folder, snapshot => io.with_stdout(add => slice.print(snapshot, layer, add)))
+      reading = store.start_reading(folder)
+      io.with_stdout(add => slice.print(reading.snapshot, layer, add))
     }
     :volumes => io.with_stdout(add => add(reports.volumes(store.read_labels(folder))))
-    :blocks(label) => {
-      store.read(folder, snapshot => io.with_stdout(add => reports.blocks(snapshot, label, add)))
-    }
-    :check => store.read(folder, snapshot => print_line(audit.audit(snapshot)))
+    :blocks(label) => print_blocks(folder, label)
+    :check => print_line(store.read(folder, audit.audit))
     :export(file, options) => exports.save(folder, file.path(), options.box, options.encoding)
     :import(file, options) => {
       lines = store.edit_blocks(folder, (edit transaction) => {

@@ -660,6 +660,16 @@ test "a renumber that meets a damaged block changes nothing" with scenarios {
   })
 }
 
+test "the blocks before a damaged one are still listed" with scenarios {
+  with_store(() => {
+    _ = fossil("paint 1 box 0-3 0-1 0-1")
+    damage("scan/blocks", u16(contents_of("scan/blocks").size - 1), 0)
+    stdout = "0\t0-1 0-1 0-1\t0-bit\t1:8\n"
+    expect run_command("scan blocks")
+      == CommandResult { exit_code: 3, stdout, stderr: "fossil: block 1 is damaged\n" }
+  })
+}
+
 test "a lost index or file of blocks is reported" with scenarios {
   with_store(() => {
     paint_merged_sample()

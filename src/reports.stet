@@ -1,6 +1,5 @@
 // What the commands that read a store print.
 
-import io
 import ./labels { Label, Labels }
 import ./store { Snapshot }
 
@@ -18,8 +17,8 @@ pub fn volumes(labels: Labels) -> Text {
   lines
 }
 
-// Prints each stored block, or just those that a label touches, with its palette as it's stored.
-pub fn blocks(snapshot: Snapshot, only: Label?, add: fn([u8]) fails io.Error) {
+// Lists each stored block, or just those that a label touches, with its palette as it's stored.
+pub fn blocks(snapshot: Snapshot, only: Label?, edit lines: Text) {
   labels = snapshot.catalog.labels
   if only is some(label) { labels.check_live(label) }
   for id in snapshot.catalog.blocks_mentioning(
@@ -28,6 +27,6 @@ pub fn blocks(snapshot: Snapshot, only: Label?, add: fn([u8]) fails io.Error) {
     block = snapshot.block(id)
     region = snapshot.catalog.grid.block_region(id)
     palette = block.palette.map(tally => "{tally.label}:{tally.count}").join(" ")
-    add("{id}\t{region.x} {region.y} {region.z}\t{block.width()}-bit\t{palette}\n")
+    lines.add("{id}\t{region.x} {region.y} {region.z}\t{block.width()}-bit\t{palette}\n")
   }
 }

@@ -33,6 +33,8 @@ fn Slice.point(self, column: Coordinate, row: Coordinate) -> Point {
 
 // It works down the page a row of blocks at a time, so that each block is read once.
 pub fn print(snapshot: Snapshot, slice: Slice, add: fn([u8]) fails io.Error) {
+  claim never uses files except [files.read]
+
   grid = snapshot.catalog.grid
   columns = slice.columns else slice.columns_of(grid.region())
   rows = slice.rows else slice.rows_of(grid.region())

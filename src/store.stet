@@ -132,7 +132,7 @@ fn Snapshot.read_stored(self, id: BlockId, location: Location) -> Block {
 // No edit starts until this is dropped.
 pub type Reading { lock: io.Lock, pub readonly snapshot: Snapshot }
 
-// This is for a caller that writes a file of its own as it reads, which `read` doesn't allow.
+// This is for a caller that prints or writes a file as it reads, which `read` doesn't allow.
 pub fn start_reading(path: Path) -> Reading {
   claim never uses files except [files.read, io.Folder.lock]
 
@@ -141,7 +141,7 @@ pub fn start_reading(path: Path) -> Reading {
   Reading { lock, snapshot: Snapshot.load(folder) }
 }
 
-pub fn read<E>(path: Path, look: fn(Snapshot) fails E) {
+pub fn read<T: Owned, E>(path: Path, look: fn(Snapshot) -> T fails E | Damaged | io.Error) -> T {
   claim never uses files except [files.read, io.Folder.lock]
 
   // What reads the output may be waiting to edit, so nothing is printed while the store is held.
@@ -344,7 +344,7 @@ pub fn edit_blocks<T: Owned, E>(path: Path, work: fn(edit Transaction) -> T fail
   claim never uses Stdout
 
   folder = Folder.open_to_edit(path)
-  _lock = lock_to_edit(folder)
+  lock = lock_to_edit(folder)
   var answer: T? = none
   folder.save_by_writer(:journal, (edit out) => {
     snapshot = Snapshot.load(folder)
@@ -362,6 +362,7 @@ pub fn edit_blocks<T: Owned, E>(path: Path, work: fn(edit Transaction) -> T fail
 
   // The edit is committed, so it would be wrong to report it as failed.
   journal.apply(folder) catch e {
+    _ = take lock
     Log.line("fossil: the edit is saved, but stays in the journal until the next one: {e}")
   }
 

@@ -1,12 +1,16 @@
 #!/usr/bin/env python3
 """Checks that the built program doesn't hang in a pipeline with itself."""
 import contextlib
+import fcntl
 import os
 import subprocess
 import time
 
 PROGRAM = os.environ["PROGRAM"]
 HUNG = 20  # seconds
+
+# Stet's runtime grows a pipe to fit a large write, and Linux allows this much.
+PIPE_SIZE = 1 << 20
 
 
 def fossil(command):
@@ -26,6 +30,7 @@ def started(command, **streams):
 
 def full_pipe():
     reader, writer = os.pipe()
+    fcntl.fcntl(writer, fcntl.F_SETPIPE_SZ, PIPE_SIZE)
     os.set_blocking(writer, False)
     with contextlib.suppress(BlockingIOError):
         while True:
@@ -34,7 +39,7 @@ def full_pipe():
     return open(reader, "rb"), open(writer, "wb")
 
 
-fossil("create 512 512 512")
+fossil("create 512 512 512 --block 16")
 fossil("add skull jaw")
 fossil("paint 1 box 0-511 0-511 0-511")
 
@@ -62,6 +67,7 @@ for command, exit_code in [
 
 # A loop over `blocks` can paint, and gets the list from before its first paint.
 before = fossil("blocks 1")
+assert len(before) > 1.2 * PIPE_SIZE
 with started("blocks 1", stdout=subprocess.PIPE) as blocks:
     first = blocks.stdout.readline()
     fossil("paint 2 box 0-31 0-31 0-31")
