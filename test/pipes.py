@@ -73,3 +73,9 @@ with started("blocks 1", stdout=subprocess.PIPE) as blocks:
     fossil("paint 2 box 0-31 0-31 0-31")
     fossil("paint 2 box 480-511 480-511 480-511")
     assert first + blocks.stdout.read() == before and blocks.wait() == 0
+
+# An import refuses a pipe, though the export at its far end holds the store.
+with started("export - --encoding raw", stdout=subprocess.PIPE) as export:
+    export.stdout.peek()
+    with started("import /dev/stdin", stdin=export.stdout, stderr=subprocess.DEVNULL) as child:
+        assert child.wait(HUNG) == 3
