@@ -79,3 +79,19 @@ with started("export - --encoding raw", stdout=subprocess.PIPE) as export:
     export.stdout.peek()
     with started("import /dev/stdin", stdin=export.stdout, stderr=subprocess.DEVNULL) as child:
         assert child.wait(HUNG) == 3
+
+    # It doesn't wait to refuse anything else that isn't a regular file.
+    os.mkfifo("named")
+    os.symlink("named", "link")
+    pipe = export.stdout.fileno()
+    for file in ["named", "link", f"/dev/fd/{pipe}", "/dev/null", "."]:
+        with started(f"import {file}", pass_fds=[pipe], stderr=subprocess.DEVNULL) as child:
+            assert child.wait(HUNG) == 3, file
+
+# Nor does it leave an export waiting for a named pipe to be opened.
+with started("export named --encoding raw", stderr=subprocess.DEVNULL) as export:
+    deadline = time.monotonic() + HUNG
+    while export.poll() is None:
+        time.sleep(0.5)
+        with started("import named", stderr=subprocess.DEVNULL) as child:
+            assert child.wait(HUNG) == 3 and time.monotonic() < deadline
