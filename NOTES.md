@@ -69,8 +69,8 @@ None.
   and no journal is applied. The blocks that are still there can be read.
 - An export is also refused below the store's folder, and through a link that leads there.
 - An import checks the header, then that the grid fits, then the data, and then matches the names.
-  The first problem decides the exit code. A pipe, or a file that changes while it's read, exits
-  with 3.
+  The first problem decides the exit code. A pipe exits with 3, without waiting its turn. A file
+  that changes while it's read exits with 3 too, though one that's still growing may exit with 2.
 - A header's field names, types, encodings and endians may be in any case. `datafile`, `lineskip`
   and `byteskip` count as the fields with a space. `endian` is ignored where it isn't needed.
 - A segment's name is all that follows `:=`, spaces included, and names have to match exactly.

@@ -206,6 +206,8 @@ These are proved:
   that's still waiting. test/kill.py kills the built program too.
 - Each kind of edit is run with another store put in its place before each of its file operations,
   by a link and by a move. test/replace.py does that to the built program.
+- test/pipes.py edits while other commands' output goes unread, and imports pipes while an export
+  holds the store.
 - Tests of damage flip bits, truncate and remove files, and forge checksums. They run each command
   with the labels, the index or a journal from another time.
 - A small cut of rock takes little memory on a large grid.

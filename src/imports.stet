@@ -13,6 +13,16 @@ import ./nrrd_data { Values }
 import ./slab { Slab }
 import ./store { Snapshot, Transaction }
 
+// Fails for anything but a regular file. One that's missing may yet be written, as by an export.
+pub fn check_kind(path: Path) {
+  file = io.open(path) catch io.Error { reason: :missing, .. } { return }
+  match file.stat().kind {
+    :file => {}
+    :folder => fail file.error(:is_folder)
+    else => fail file.error(:invalid)
+  }
+}
+
 // Returns a line for each value that occurs, with its label and its name.
 pub fn put(edit transaction: Transaction, file: io.File, at: Point, is_overlay: Bool) -> Text {
   file.fail_if_changed(() => {

@@ -10,7 +10,7 @@ import ./cut
 import ./exports
 import ./files
 import ./fold
-import ./folder { FolderError }
+import ./folder { Folder, FolderError }
 import ./geometry { BlockSide, Coordinate, Grid, OutsideGrid, Point, Region, Side, Span }
 import ./imports
 import ./labels { Label, LabelError, Name }
@@ -27,11 +27,12 @@ import ./strokes
 // A command has no other way to change a file.
 claim never uses files except [
   files.read,
+  Folder.open_to_edit,
   io.Folder.lock,
   exports.save,
   store.create,
   store.change_labels,
-  store.edit_blocks,
+  store.edit_blocks_in,
   store.Transaction.rewrite,
   store.Transaction.renumber,
 ]
@@ -178,7 +179,11 @@ fn run(folder: Path, command: Command) {
     :check => print_line(store.read(folder, audit.audit))
     :export(file, options) => exports.save(folder, file.path(), options.box, options.encoding)
     :import(file, options) => {
-      lines = store.edit_blocks(folder, (edit transaction) => {
+      opened = Folder.open_to_edit(folder)
+
+      // A pipe's writer may hold the store, so this can't wait its turn.
+      imports.check_kind(file.path())
+      lines = store.edit_blocks_in(opened, (edit transaction) => {
         imports.put(edit transaction, io.open(file.path()), options.at, options.overlay)
       })
 

@@ -450,6 +450,7 @@ test "an import that fails changes no file" with scenarios {
 
     expect_failure("import lost.nrrd", 3, `"lost.nrrd": no such file or folder`)
     expect run_command("scan import scan").exit_code == 3
+    expect run_command("nowhere import scan").exit_code == 1
     expect back_up() == before
   })
 }

@@ -322,13 +322,16 @@ pub spec fn was_replaced(id: Int) -> Bool {
   any Catalog.replace(_, replaced, _, _, _) returned _ { replaced == id }
 }
 
-// Makes all of the edit or none of it. If `work` fails, the store is as it was.
 pub fn edit_blocks<T: Owned, E>(path: Path, work: fn(edit Transaction) -> T fails E) -> T {
+  edit_blocks_in(Folder.open_to_edit(path), work)
+}
+
+// Makes all of the edit or none of it. If `work` fails, the store is as it was.
+pub fn edit_blocks_in<T: Owned, E>(folder: Folder, work: fn(edit Transaction) -> T fails E) -> T {
   // It starts from the last commit, and changes the store only by way of the journal.
   claim before Folder.save_by_writer(_, _, _) { lock_to_edit returned _ }
   claim never uses files except [
     files.read,
-    Folder.open_to_edit,
     io.Folder.lock,
     Folder.save_by_writer,
     file_changes.Writer.add,
@@ -343,7 +346,6 @@ pub fn edit_blocks<T: Owned, E>(path: Path, work: fn(edit Transaction) -> T fail
   // Like `read`, it prints nothing while the store is held.
   claim never uses Stdout
 
-  folder = Folder.open_to_edit(path)
   lock = lock_to_edit(folder)
   var answer: T? = none
   folder.save_by_writer(:journal, (edit out) => {

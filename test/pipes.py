@@ -88,10 +88,9 @@ with started("export - --encoding raw", stdout=subprocess.PIPE) as export:
         with started(f"import {file}", pass_fds=[pipe], stderr=subprocess.DEVNULL) as child:
             assert child.wait(HUNG) == 3, file
 
-# Nor does it leave an export waiting for a named pipe to be opened.
-with started("export named --encoding raw", stderr=subprocess.DEVNULL) as export:
-    deadline = time.monotonic() + HUNG
-    while export.poll() is None:
-        time.sleep(0.5)
+# Nor does it leave a writer waiting for a named pipe to be opened.
+with subprocess.Popen(["timeout", f"{HUNG}", "sh", "-c", ": > named"]) as writer:
+    while writer.poll() is None:
         with started("import named", stderr=subprocess.DEVNULL) as child:
-            assert child.wait(HUNG) == 3 and time.monotonic() < deadline
+            assert child.wait(HUNG) == 3
+    assert writer.returncode == 0
