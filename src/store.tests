@@ -1,4 +1,5 @@
 import system { FakeDisk }
+import tasks
 
 with Fs, Disk, FileInfo, FileControl = FakeDisk.new()
 
@@ -140,4 +141,34 @@ test "an index whose blocks share bytes isn't edited, even with a good checksum"
 
   expect set_cubes(second) fails Damaged.index
   expect cubes_now() == [1, 1, 0, 0, 1, 1, 0, 0]
+}
+
+fn pause(time: Duration) { expect tasks.sleep(time) == :woke }
+
+// Holds the store as an export does. Returns how long it had to wait, and whether it saw label 3.
+fn read_for(length: Duration) -> (Duration, Bool) {
+  asked = Clock.monotonic()
+  reading = start_reading("scan")
+  waited = Clock.monotonic() - asked
+  pause(length)
+  (waited, reading.snapshot.catalog.labels.is_live(3))
+}
+
+// Adds label 3, and returns how long that took.
+fn add_after(delay: Duration) -> Duration {
+  pause(delay)
+  asked = Clock.monotonic()
+  _ = change_labels("scan", (edit labels) => labels.add(["claw"]))
+  Clock.monotonic() - asked
+}
+
+fn read_in_loop(delay: Duration) {
+  pause(delay)
+  for _ in 0..15 { _ = read_for(5s) }
+}
+
+test "beside two loops of reads, an edit only waits for those under way" {
+  create_sample()
+  (_, _, took) = tasks.all(() => read_in_loop(0s), () => read_in_loop(2s), () => add_after(3s))
+  expect 4s <= took < 5s
 }
