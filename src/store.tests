@@ -172,3 +172,69 @@ test "beside two loops of reads, an edit only waits for those under way" {
   (_, _, took) = tasks.all(() => read_in_loop(0s), () => read_in_loop(2s), () => add_after(3s))
   expect 4s <= took < 5s
 }
+
+// The first read may stall. The others all take as long as each other, and each starts when the one
+// before is half done, so they'd always overlap if each waited for the same time.
+test "reads that keep arriving and finishing let an edit go" {
+  set_time_limit(120s)
+  create_sample()
+  (stalled, length) = (each(2s, 29s, 35s, 100s), each(2s, 5s, 29s, 31s, 45s, 100s))
+  bound = stalled + length * 4 + 1s
+  arrivals = List.filled_by(2 * bound.seconds() / length.seconds() + 2, i => 1.5s + length * i / 2)
+  (_, took, reads) = tasks.all(
+    () => read_for(stalled),
+    () => add_after(1s),
+    () => tasks.map(arrivals, delay => {
+      pause(delay)
+      read_for(length)
+    }),
+  )
+
+  expect stalled <= 1s + took < if stalled <= 30s { stalled + 1s } else { bound }
+  for (waited, saw_edit) in reads { expect saw_edit or waited >= 30s }
+}
+
+test "a read waits 30 s for an edit behind a stalled pipe, or behind one that passed it" {
+  create_sample()
+  (_, _, _, (waited, saw_edit)) = tasks.all(
+    () => read_for(1m),
+    () => add_after(1s),
+    () => {
+      pause(2s)
+      read_for(3m)
+    },
+    () => {
+      pause(each(3s, 45s, 2m))
+      read_for(0s)
+    },
+  )
+
+  expect 30s <= waited < 30.1s and not saw_edit
+}
+
+test "a read waits for as long as it takes, once the edit has begun" {
+  create_sample()
+  (_, _, labels) = tasks.all(
+    () => read_for(5s),
+    () => {
+      pause(1s)
+      edit_blocks("scan", (edit transaction) => {
+        pause(2m)
+        write_cubes(edit transaction, first)
+      })
+    },
+    () => {
+      pause(2s)
+      read_labels("scan")
+    },
+  )
+
+  expect labels.volume(1) == 4
+}
+
+test "reads run side by side, and change no file" {
+  create_sample()
+  before = Fs.changes_tried
+  expect tasks.map([5s, 5s, 5s], length => read_for(length).0).all(waited => waited < 10ms)
+  expect Fs.changes_tried == before
+}
