@@ -1,7 +1,10 @@
 # Notes
 
 ## Open questions about the spec
-None.
+- **May a read ever wait more than 30 s for an edit that hasn't begun?** That limit clashes with rule
+  14. If reads keep arriving, and each goes ahead after 30 s, they can overlap for ever. I kept rule
+  14, so the wait grows once two rounds of reads have passed an edit, as described below. The only
+  way to keep both would be for such a read to give up, with exit code 3.
 
 ## Rules that must always hold
 1. Each label's volume is its exact number of cubes, after any edit or kill.
@@ -19,6 +22,7 @@ None.
 12. An edit changes only the store in which it began.
 13. Where a file gives one name to several values, none of them goes to an existing label with
     another number.
+14. Reads that keep arriving and finishing can't keep an edit waiting for good.
 
 ## Other rules that a user would notice
 - A side of the grid is at most 1,000,000 cubes, so that every volume fits in 64 bits.
@@ -49,6 +53,10 @@ None.
   files are links.
 - Commands on one store wait their turn, and an edit waits for a slice or an export to finish. No
   other command prints until it has let go of the store, so `blocks` keeps its list in memory.
+- A read lets the edits that were already waiting go first, and passes them after 30 s. The reads
+  that pass are a first round. Those that pass when only that round is left are a second, and so on.
+  From the third round, the wait doubles each time: 60 s, 120 s and so on. However long a pipe stays
+  stalled, it adds just one round.
 - An edit that reached the journal has succeeded. If the disk then fails, it warns and exits with 0,
   reads see the edit, and the next edit finishes applying it.
 - An edit that was killed, or that exited with 3, may have happened, but only as a whole.

@@ -76,6 +76,16 @@ as `3-9` includes both ends. Label 0 is rock, which a slice shows as a dot.
 It exits with 1 if it refuses a command, 2 if the command, a stroke or an NRRD file is malformed,
 and 3 if the store is damaged or a file can't be read or written.
 
+## Several commands at once
+Reads run side by side, and an edit waits for those under way. A slice or an export is under way
+until it has printed everything, so save its output before you edit in a loop over it. A loop over
+`blocks` or `volumes` can edit, and gets the list as it was before.
+
+A read that starts while an edit is waiting lets it go first. If the edit hasn't begun after 30 s,
+the read goes ahead. It only waits longer if reads have been passing an edit in relays, which could
+otherwise keep it waiting for good (see NOTES.md). This needs Linux, whose two kinds of lock on a
+folder are independent.
+
 ## NRRD files
 An export has each cube's live label, and names the labels in `Segment` lines. It's compressed by
 gzip unless you choose otherwise. It replaces FILE whole or not at all, and can't go in the store's
@@ -109,7 +119,7 @@ A store has the files `labels`, `index` and `blocks`, and a `journal` while an e
 applied. src/files.stet and src/journal.stet describe them. A block that's all rock isn't stored.
 
 Back up the whole folder while no edit is running, and restore it to an empty one. If you copy a
-backup over a store, remove any `journal` that the backup didn't have.
+backup over a store, remove any `journal`, `index` or `blocks` that the backup didn't have.
 
 **A backup can't be made of hard links,** as by `cp -al`. Blocks are rewritten in place, so an edit
 of either copy would damage the other. **A store's files can't be links out of its folder,** and a
@@ -206,6 +216,8 @@ These are proved:
   that's still waiting. test/kill.py kills the built program too.
 - Each kind of edit is run with another store put in its place before each of its file operations,
   by a link and by a move. test/replace.py does that to the built program.
+- Taking turns. An edit is run among streams of reads that take from 2 to 100 s, with and without a
+  stalled one. test/turns.py checks the order and the 30 s with real locks.
 - test/pipes.py edits while other commands' output goes unread, and imports pipes while an export
   holds the store.
 - Tests of damage flip bits, truncate and remove files, and forge checksums. They run each command

@@ -3,6 +3,7 @@
 import file_details
 import gzip
 import io
+import system { Disk }
 import ./block { Block }
 import ./geometry { Coordinate, OutsideGrid, Point, Region, Span }
 import ./labels { Label, Labels, rock }
@@ -18,7 +19,7 @@ pub InStore is Shown {
 // Prints the file if it has no path.
 pub fn save(folder: Path, out: Path?, chosen: Region?, encoding: Encoding) {
   // It only writes the file that was named, and only once that's known to be outside the store.
-  claim never uses files except [files.read, io.Folder.lock, io.save_or_print]
+  claim never uses files except [files.read, io.Folder.lock, Disk.lock, io.save_or_print]
   claim before io.save_or_print(written, _) {
     written == out
       and if out is some(path) { leads_into(path, folder) returned false } else { true }

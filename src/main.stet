@@ -5,6 +5,7 @@
 import cli
 import file_changes
 import io
+import system { Disk }
 import ./audit
 import ./cut
 import ./exports
@@ -29,6 +30,7 @@ claim never uses files except [
   files.read,
   Folder.open_to_edit,
   io.Folder.lock,
+  Disk.lock,
   exports.save,
   store.create,
   store.change_labels,
@@ -45,6 +47,7 @@ claim never uses files except [
   io.Folder.open_or_create,
   io.Folder.open_to_edit,
   io.Folder.lock,
+  Disk.lock,
   io.Folder.save,
   io.Folder.remove,
   io.Folder.open_to_write,

@@ -4,7 +4,7 @@ import bytes
 import file_changes
 import file_trees
 import io
-import system { Stdout }
+import system { Disk, Stdout }
 import ./block { Block }
 import ./catalog { Catalog }
 import ./files { Damaged, Head }
@@ -14,10 +14,11 @@ import ./index { Location, is_in, lists }
 import ./journal { Journal }
 import ./labels { Label, Labels, Name, is_swap, rock, same_numbers, volumes_follow }
 import ./space { FreeSpace }
+import ./turns
 
 pub fn create(path: Path, grid: Grid) {
   folder = Folder.open_or_create(path)
-  _lock = folder.opened.lock()
+  _lock = turns.wait_to_edit(folder)
   if not folder.opened.list_names().all(name => file_trees.is_unfinished(name)) {
     fail FolderError.not_empty
   }
@@ -30,7 +31,7 @@ fn lock_to_edit(folder: Folder) -> io.Lock {
   claim before journal.apply(_) { io.Folder.lock(shared: false) returned _ }
   claim if succeeds { journal.apply returned _ }
 
-  lock = folder.opened.lock()
+  lock = turns.wait_to_edit(folder)
   journal.apply(folder)
   lock
 }
@@ -49,10 +50,10 @@ fn load_current_head(folder: Folder) -> Head {
 }
 
 pub fn read_labels(path: Path) -> Labels {
-  claim never uses files except [files.read, io.Folder.lock]
+  claim never uses files except [files.read, io.Folder.lock, Disk.lock]
 
   folder = Folder.open_to_read(path)
-  _lock = folder.opened.lock(shared: true)
+  _lock = turns.wait_to_read(folder)
   if Journal.open(folder) is some(pending) { return pending.summary.head.labels }
   load_current_head(folder).labels
 }
@@ -130,19 +131,19 @@ fn Snapshot.read_stored(self, id: BlockId, location: Location) -> Block {
 }
 
 // No edit starts until this is dropped.
-pub type Reading { lock: io.Lock, pub readonly snapshot: Snapshot }
+pub type Reading { folder: Folder, lock: io.Lock, pub readonly snapshot: Snapshot }
 
 // This is for a caller that prints or writes a file as it reads, which `read` doesn't allow.
 pub fn start_reading(path: Path) -> Reading {
-  claim never uses files except [files.read, io.Folder.lock]
+  claim never uses files except [files.read, io.Folder.lock, Disk.lock]
 
   folder = Folder.open_to_read(path)
-  lock = folder.opened.lock(shared: true)
-  Reading { lock, snapshot: Snapshot.load(folder) }
+  lock = turns.wait_to_read(folder)
+  Reading { lock, snapshot: Snapshot.load(folder), folder }
 }
 
 pub fn read<T: Owned, E>(path: Path, look: fn(Snapshot) -> T fails E | Damaged | io.Error) -> T {
-  claim never uses files except [files.read, io.Folder.lock]
+  claim never uses files except [files.read, io.Folder.lock, Disk.lock]
 
   // What reads the output may be waiting to edit, so nothing is printed while the store is held.
   claim never uses Stdout
@@ -333,6 +334,7 @@ pub fn edit_blocks_in<T: Owned, E>(folder: Folder, work: fn(edit Transaction) ->
   claim never uses files except [
     files.read,
     io.Folder.lock,
+    Disk.lock,
     Folder.save_by_writer,
     file_changes.Writer.add,
     journal.apply,

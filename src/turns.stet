@@ -1,0 +1,76 @@
+// Whose turn it is. Reads share the folder's lock, and an edit has it alone.
+//
+// That lock has no queue, so commands tell each other where they stand by marks. A mark is a shared
+// lock on one byte of the open folder. It changes no file, and goes when its command ends or dies.
+
+import io
+import system { Disk }
+import tasks
+import ./folder { Folder }
+
+// An edit's mark says when it began to wait, and a read's gives its round.
+fn edit_mark(since: Moment) -> Int { (1 << 59) + since.micros() }
+fn read_mark(round: Int) -> Int { (1 << 61) + round }
+
+pub fn wait_to_edit(folder: Folder) -> io.Lock {
+  mark = edit_mark(Clock.now())
+  set_mark(folder, mark, :shared)
+  lock = folder.opened.lock()
+  set_mark(folder, mark, :unlock)
+  lock
+}
+
+// The caller keeps the folder open for as long as the lock.
+pub fn wait_to_read(folder: Folder) -> io.Lock {
+  set_mark(folder, read_mark(give_way(folder)), :shared)
+  folder.opened.lock(shared: true)
+}
+
+// Waits for the edits that are already waiting, and returns this read's round. That's 0 unless it
+// runs out of patience and passes them. It's then one more than the lowest round under way, so no
+// read joins that one, and it comes to an end.
+fn give_way(folder: Folder) -> Int {
+  arrived = Clock.now()
+  start = Clock.monotonic()
+  var round = 1
+  while has_edit_before(folder, arrived) {
+    if not has_mark(folder, read_mark(0), read_mark(round))
+        and has_mark(folder, read_mark(round), 1 << 62) {
+      round += 1
+    }
+
+    waited = Clock.monotonic() - start
+    left = patience(round) - waited
+    if left <= 0s { return round }
+    nap = min(left, min(1ms + waited / 10, 50ms))
+    if tasks.sleep(nap) != :woke { fail folder.opened.error("", :canceled) }
+  }
+
+  0
+}
+
+// If every read waited 30 s, those that passed an edit could overlap for ever. So after two rounds
+// the wait doubles, which leaves a longer gap each time, until one round ends before the next.
+fn patience(round: Int) -> Duration {
+  if round <= 2 { 30s } else { patience(round - 1) * 2 }
+}
+
+// A mark from the future was made before the clock was set back.
+fn has_edit_before(folder: Folder, arrived: Moment) -> Bool {
+  has_mark(folder, 0, edit_mark(arrived) + 1)
+    or has_mark(folder, edit_mark(Clock.now()) + 1, read_mark(0))
+}
+
+fn has_mark(folder: Folder, start: Int, end: Int) -> Bool {
+  match Disk.is_locked(folder.opened.handle, start, end - start) {
+    :locked => true
+    :unlocked => false
+    :failed(reason) => fail folder.opened.error("", reason)
+  }
+}
+
+fn set_mark(folder: Folder, mark: Int, mode: system.Lock) {
+  if Disk.lock(folder.opened.handle, mark, 1, mode) is :failed(reason) {
+    fail folder.opened.error("", reason)
+  }
+}
