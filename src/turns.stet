@@ -5,7 +5,6 @@
 
 import io
 import system { Disk }
-import tasks
 import ./folder { Folder }
 
 // An edit's mark says when it began to wait, and a read's gives its round.
@@ -43,7 +42,7 @@ fn give_way(folder: Folder) -> Int {
     left = patience(round) - waited
     if left <= 0s { return round }
     nap = min(left, min(1ms + waited / 10, 50ms))
-    if tasks.sleep(nap) != :woke { fail folder.opened.error("", :canceled) }
+    if Timer.sleep(nap) != :woke { fail folder.opened.error("", :canceled) }
   }
 
   0
