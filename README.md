@@ -89,11 +89,13 @@ folder are independent.
 ## NRRD files
 An export has each cube's live label, and names the labels in `Segment` lines. It's compressed by
 gzip unless you choose otherwise. It replaces FILE whole or not at all, and can't go in the store's
-folder.
+folder. **It can overwrite another store's file,** as it would any other.
 
 An import reads NRRD0001 to NRRD0005 with three dimensions, integers of 8, 16 or 32 bits, either
 endian and those three encodings. The data has to follow the header, in a regular file and not a
 pipe. **Spacing and orientation aren't kept,** and neither are colors or any other fields.
+**A text file that's cut short inside its last number is accepted,** so a `300` that has become `30`
+is imported as the value 30.
 
 A backslash in a name is written and read as it is, and not as one of NRRD's escapes, so another
 tool may show such a name differently.
@@ -109,6 +111,9 @@ lines, or else one like `value 7`. A file's values are the nonzero ones that occ
 `add` and `renumber` get past that refusal. If the file has the ribs 2 and 3, renumber the store's
 ribs to 2 and 3, after adding any that it lacks. **Matching names and numbers are trusted to mean
 the same bones,** so give each rib the number that it has in the file.
+
+**A value with no name is matched as `value N`,** where N is the value. It doesn't go to label N
+just because `renumber` gave a label that number.
 
 Both commands hold one layer of blocks at a time, packed. A grid of 2000 x 1500 x 400 with 300
 labels took about 10 s and 75 MB to import, or 40 s as text, and 5 s and 30 MB to export. With a
