@@ -32,7 +32,7 @@ fn inward(slope: Slope, depth: Int) -> Int {
   if slope > 0 { side - 1 - depth } else { depth }
 }
 
-test "so is a chip from any corner, at any slope" (a: Slope, b: Slope, c: Slope, depth: Depth) {
+test "any corner is cut off in little memory" (a: Slope, b: Slope, c: Slope, depth: Depth) {
   through = Point { x: inward(a, depth), y: inward(b, 0), z: inward(c, 0) }
   var cubes = 0
   for x in 0..depth {

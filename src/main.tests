@@ -124,7 +124,7 @@ test "a cut takes a label's unfolded aliases with it, and nothing else" with sce
   })
 }
 
-test "an alias on the side that stays keeps its number taken" with scenarios {
+test "an alias on the side of a cut that stays keeps its number taken" with scenarios {
   with_store(() => {
     paint_merged_sample()
     expect fossil("cut 1 neck --through 2,0,0 --toward -1,-1,0") == "4\n"
@@ -141,7 +141,7 @@ test "rock can be cut, even in blocks that were never stored" with scenarios {
   })
 }
 
-test "a plane that leaves either side empty changes nothing" with scenarios {
+test "a cut that would leave either side empty changes nothing" with scenarios {
   with_store(() => {
     paint_merged_sample()
     before = fossil("volumes")
@@ -280,9 +280,7 @@ test "an export stays out of the store's folder, even through a link" with scena
   with_store(() => {
     before = back_up()
     target = each("scan/labels", "scan/journal", "scan/../scan/out.nrrd", "scan")
-    main_host().run_function(() => {
-      file_details.make_symlink(system.any_path(target), "link") catch e { panic("{e}") }
-    })
+    by_hand(() => file_details.make_symlink(system.any_path(target), "link"))
 
     for file in [target, "link"] {
       expect_failure("export {file}", 1, "an export can't go in the store's folder")
@@ -490,7 +488,8 @@ test "a backslash in a name is written and read as it is" with scenarios {
   })
 }
 
-test "a damaged file is imported whole or not at all" (position: u16, bit: u8?) with scenarios {
+test "a damaged NRRD file is imported whole or not at all" (position: u16, bit: u8?)
+    with scenarios {
   with_store(() => {
     paint_merged_sample()
     _ = fossil("export out.nrrd --encoding {each(Encoding.all).name}")
@@ -595,7 +594,7 @@ test "a renumber that's refused, or that keeps the number, changes no file" with
 
 // Flips one bit of a file, or else cuts it short.
 fn damage(path: Str, position: u16, bit: u8?) {
-  var contents = read_file_bytes(path) else panic("the store has that file")
+  var contents = contents_of(path)
   at = Int(position) % contents.size
   if bit is some(n) { contents[at] ^= u8(1) << (n % 8) } else { contents.truncate(at) }
   write_file(path, contents)
@@ -623,7 +622,7 @@ test "a file from an older backup is reported" with scenarios {
   with_store(() => {
     _ = fossil("paint 1 box 0 0 0")
     name = each("labels", "index", "blocks")
-    backup = read_file_bytes("scan/{name}") else panic("the store has that file")
+    backup = contents_of("scan/{name}")
     _ = fossil("paint 2 box 0 0 0")
     write_file("scan/{name}", backup)
     message = if name == "blocks" { "block 0 is damaged" } else { "the index is damaged" }
@@ -634,7 +633,7 @@ test "a file from an older backup is reported" with scenarios {
 
 test "labels from before the first paint aren't taken for an empty store" with scenarios {
   with_store(() => {
-    backup = read_file_bytes("scan/labels") else panic("the store has that file")
+    backup = contents_of("scan/labels")
     _ = fossil("paint 1 box 0 0 0")
     write_file("scan/labels", backup)
     expect_failure("paint 2 box 4 0 0", 3, "the index is damaged")
@@ -644,7 +643,7 @@ test "labels from before the first paint aren't taken for an empty store" with s
 
 test "labels from an older backup don't give out a number that's in a palette" with scenarios {
   with_store(() => {
-    backup = read_file_bytes("scan/labels") else panic("the store has that file")
+    backup = contents_of("scan/labels")
     expect fossil("add claw") == "4\n"
     _ = fossil("paint 4 box 0 0 0")
     write_file("scan/labels", backup)
@@ -883,13 +882,15 @@ test "the store agrees with a plain list of cubes" (side: model.Side, turns: Tur
   compare_with_model(model.Grid { x: 5, y: 4, z: 3, block_side: side }, turns)
 }
 
-test "a grid of any shape agrees with it too" (grid: model.Grid, turns: Turns) with scenarios {
+test "a grid of any shape agrees with a plain list" (grid: model.Grid, turns: Turns)
+    with scenarios {
   set_time_limit(120s)
   compare_with_model(grid, turns)
 }
 
 // Few drawn runs have two imports, and it takes that to meet names that are already in use.
-test "so do imports in a row" (side: model.Side, drawn: [model.File; 4]) with scenarios {
+test "imports in a row agree with a plain list" (side: model.Side, drawn: [model.File; 4])
+    with scenarios {
   set_time_limit(120s)
   view = View { axis: :z, at: 0, columns: none, rows: none }
   turns = drawn.map(file => Turn { step: :import(file), view, box: file.box, label: 1 })
@@ -897,7 +898,7 @@ test "so do imports in a row" (side: model.Side, drawn: [model.File; 4]) with sc
 }
 
 // Few drawn renumbers meet an alias. Here 4 is one of label 1, and 3 is one of any label.
-test "and so does each renumber after each merge" with scenarios {
+test "each renumber after each merge agrees with a plain list" with scenarios {
   set_time_limit(120s)
   view = View { axis: :z, at: 1, columns: none, rows: none }
   box = model.Corners { x: (0, 4), y: (0, 3), z: (0, 2) }
@@ -938,15 +939,14 @@ test "whatever fails, an edit is made whole or not at all" with scenarios {
   })
 }
 
-test "so is the first edit, which makes the index and the file of blocks" with scenarios {
+// The first edit has to make the index and the file of blocks.
+test "whatever fails, a store's first edit of blocks is made whole or not at all" with scenarios {
   set_time_limit(120s)
   change = each(Edit.strokes, Edit.cut_rock, Edit.import, Edit.renumber)
   with_store(() => check_all_or_nothing(change.arguments, input: change.input, reads: whole_state))
 }
 
-fn set_mode(name: Str, mode: Int) {
-  main_host().run_function(() => file_details.chmod("scan/{name}", mode) catch e { panic("{e}") })
-}
+fn set_mode(name: Str, mode: Int) { by_hand(() => file_details.chmod("scan/{name}", mode)) }
 
 fn leave_in_journal(command: Str, unsavable: Str) {
   set_mode(unsavable, 0o444)
@@ -1019,13 +1019,13 @@ test "damage is never shown, nor built on" (position: u16, bit: u8?) with scenar
   })
 }
 
-// The contents of each file that a store has.
+// The contents of every file in a store's folder, in the order of their names.
 type Backup = Map<Text, List<u8>>
 
 const file_names: List<Text> = ["labels", "index", "blocks", "journal"]
 
-fn back_up() -> Backup {
-  Map.of_pairs(file_names.filter_map(name => (copy name, try read_file_bytes("scan/{name}"))))
+fn back_up(path: Path = "scan") -> Backup {
+  by_hand(() => Map.of(io.list_names(path), name => (copy name, io.read("{path}/{name}"))))
 }
 
 fn lose_file(name: Str) {
@@ -1143,7 +1143,7 @@ test "whichever files are lost, no command that needs one goes on" with scenario
 test "no edit writes to a file of blocks that's been cut short" with scenarios {
   with_store(() => {
     paint_merged_sample()
-    contents = back_up()["blocks"]
+    contents = contents_of("scan/blocks")
     write_file("scan/blocks", contents[..each(0..contents.size)])
     expect_block_edits_to_report_damage()
   })
@@ -1164,7 +1164,7 @@ test "a waiting journal replaces lost labels or a lost index" with scenarios {
     lose_file(each("labels", "index"))
     expect fossil("volumes") == volumes
     _ = fossil("fold --limit 0")
-    expect back_up().keys() == ["labels", "index", "blocks"]
+    expect back_up().keys() == ["blocks", "index", "labels"]
     expect fossil("volumes") == volumes and fossil("check").starts_with("ok")
   })
 }
@@ -1185,10 +1185,6 @@ test "two commands at once act as if one ran after the other" with scenarios {
 // Does what a user would, beside the program.
 fn by_hand<T: Owned>(work: fn() -> T fails io.Error) -> T {
   main_host().run_function(() => work() catch e { panic("{e}") })
-}
-
-fn files_in(folder: Path) -> Backup {
-  by_hand(() => Map.of(io.list_names(folder), name => (copy name, io.read("{folder}/{name}"))))
 }
 
 // How `scan` comes to name the second store in place of the first.
@@ -1220,9 +1216,9 @@ fn Switch.make(self) {
 
 // Switches stores before each of the command's file operations, once it has opened the folder.
 fn expect_to_stay_put(arguments: Str, input: Str, other: Backup, to_open: Int = 1) {
-  before = files_in("scan")
+  before = back_up()
   undisturbed = run_command(arguments, input: input)
-  after = files_in("scan")
+  after = back_up()
   switch = each(Switch.all)
   var operation = to_open + 1
   loop {
@@ -1234,8 +1230,8 @@ fn expect_to_stay_put(arguments: Str, input: Str, other: Backup, to_open: Int = 
       _ => switch.make(),
     ) else break
 
-    expect (operation, files_in("scan")) == (operation, other)
-    expect outcome == undisturbed and files_in("first") == after
+    expect (operation, back_up()) == (operation, other)
+    expect outcome == undisturbed and back_up("first") == after
     operation += 1
   }
 
@@ -1255,7 +1251,7 @@ test "a command finishes in the store where it began, and leaves the other alone
   })
 }
 
-test "it stays where it began as it applies a waiting journal, or creates a store" with scenarios {
+test "a command stays where it began as it applies a journal or creates a store" with scenarios {
   set_time_limit(120s)
   with_store(() => {
     other = back_up()

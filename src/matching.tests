@@ -51,7 +51,7 @@ test "a value that's named but doesn't occur still shares its name" {
   expect labels_for([(1, "skull")], absent: [(5, "skull")]) fails Ambiguous { value: 5, .. }
 }
 
-test "but it gets no label, and matters neither to other names nor if it's 0" {
+test "a value that doesn't occur gets no label, and matters neither to other names nor if it's 0" {
   expect labels_for([(9, "tooth")], absent: [(1, "tooth")]) == [4]
   expect labels_for([(9, "skull")], absent: [(0, "skull"), (7, "rib"), (8, "rib")]) == [1]
   expect labels_for([(3, "rib")], absent: [(0, "rib")]) == [3]
