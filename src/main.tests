@@ -1,37 +1,19 @@
 // These tests run the real main on a simulated machine, with a store in the folder `scan`.
+
 import codec
 import file_details
 import gzip
-import ./model { Cube, Model, Step, View }
-import server/scenarios {
-  CommandResult, check_all_or_nothing, check_concurrent, main_host, read_file, read_file_bytes,
-  run_command, write_file,
-}
 import sim
 import system
-
-// Runs a command that has to succeed, and returns what it printed.
-fn fossil(command: Str, input: Str = "") -> Text {
-  outcome = run_command("scan {command}", input: input)
-  expect outcome.stderr == "" and outcome.exit_code == 0
-  outcome.stdout
+import server/scenarios {
+  CommandResult, check_all_or_nothing, check_concurrent, read_file, read_file_bytes, run_command,
+  write_file,
 }
-
-fn expect_failure(command: Str, exit_code: Int, message: Str, input: Str = "") {
-  expect run_command("scan {command}", input: input)
-    == CommandResult { exit_code, stderr: "fossil: {message}\n" }
-}
-
-fn with_machine(scene: fn()) { scenarios.run(main, autostart: false, scene) }
-
-// Starts with six blocks of rock, the labels 1, 2 and 3, and a file to import.
-fn with_store(scene: fn()) {
-  with_machine(() => {
-    _ = fossil("create 5 3 2 --block 2")
-    expect fossil("add skull jaw feather") == "1\n2\n3\n"
-    write_file("wing.nrrd", wing_file)
-    scene()
-  })
+import ./model { Cube, Model, Step, View }
+import ./commands/helpers {
+  Backup, Edit, back_up, by_hand, contents_of, damage, expect_failure, fossil, leave_in_journal,
+  leave_paint_in_journal, lose_file, number_in, paint_merged_sample, text_file, whole_state,
+  wing_file, with_machine, with_store,
 }
 
 test "labels are added, merged and listed" with scenarios {
@@ -104,15 +86,6 @@ test "a slice's columns line up when numbers have two digits" with scenarios {
     _ = fossil("paint 9 box 2 0 0")
     expect fossil("slice z 0 --rows 0") == " . 10  9  .  .\n"
   })
-}
-
-// Label 2 is an alias of 1, and has the last column of blocks to itself.
-fn paint_merged_sample() {
-  _ = fossil("paint 1 box 0-2 0-1 0")
-  _ = fossil("paint 2 box 3-4 0-2 0")
-  _ = fossil("paint 3 box 3 1 0")
-  _ = fossil("merge 2 1")
-  expect fossil("slice z 0") == "1 1 1 1 1\n1 1 1 3 1\n. . . 1 1\n"
 }
 
 test "a cut takes a label's unfolded aliases with it, and nothing else" with scenarios {
@@ -215,8 +188,6 @@ test "one bad stroke stops them all" with scenarios {
     expect fossil("blocks") == ""
   })
 }
-
-fn contents_of(path: Str) -> List<u8> { read_file_bytes(path) else panic("there's no {path}") }
 
 // Exports to a file, and returns its header and its data.
 fn exported(options: Str) -> (Text, List<u8>) {
@@ -322,14 +293,6 @@ const whole_file = """
   0 0 0
 
   """
-
-const wing_file = "NRRD0004\r\nencoding: txt\r\ntype: int32_t\r\ndimension: 3\r\nsizes: 3 2 1\r\n"
-  + "Segment0_LabelValue:=1\r\nSegment0_Name:=feathers: left wing\r\n"
-  + "Segment1_LabelValue:=2\r\nSegment1_Name:=skull\r\n\r\n0 1 0\r\n2 2 1\r\n"
-
-fn text_file(sizes: Str, values: Str, segments: Str = "") -> Text {
-  "NRRD0004\ntype: uchar\ndimension: 3\nsizes: {sizes}\nencoding: text\n{segments}\n{values}\n"
-}
 
 test "files from other tools are imported, and their values matched by name" with scenarios {
   with_machine(() => {
@@ -592,14 +555,6 @@ test "a renumber that's refused, or that keeps the number, changes no file" with
   })
 }
 
-// Flips one bit of a file, or else cuts it short.
-fn damage(path: Str, position: u16, bit: u8?) {
-  var contents = contents_of(path)
-  at = Int(position) % contents.size
-  if bit is some(n) { contents[at] ^= u8(1) << (n % 8) } else { contents.truncate(at) }
-  write_file(path, contents)
-}
-
 test "a flipped bit or a lost end is reported" (position: u16, bit: u8?) with scenarios {
   with_store(() => {
     paint_merged_sample()
@@ -741,7 +696,6 @@ test "a journal that an earlier version left is still applied" with scenarios {
 }
 
 fn field(line: Str, position: Int) -> Str { line.split('\t').get(position) else panic("{line}") }
-fn number_in(text: Str) -> Int { text.trim().to_int() else panic("{text} isn't a number") }
 
 // Returns the numbers in a line of `blocks`, each with its count.
 fn tallies_in(line: Str) -> List<(Int, Int)> {
@@ -911,25 +865,6 @@ test "each renumber after each merge agrees with a plain list" with scenarios {
   compare_with_model(model.Grid { x: 5, y: 4, z: 3, block_side: each(1, 2, 5) }, turns)
 }
 
-// Between them, these edits widen, narrow, move, add and remove blocks of the merged sample.
-table Edit | arguments: Str                                    | input: Str {
-  add      | "scan add claw"                                   | ""
-  paint    | "scan paint 3 ball 1 1 0 1"                       | ""
-  erase    | "scan paint 0 box 0-2 0-2 0-1"                    | ""
-  strokes  | "scan strokes"                                    | "3 ball 1 1 0 1\n0 box 4 0-2 0\n1 box 0-2 1-2 1\n"
-  merge    | "scan merge 1 3"                                  | ""
-  cut      | "scan cut 1 snout --through 2,1,0 --toward 2,1,0" | ""
-  cut_rock | "scan cut 0 slab --through 2,1,0 --toward -1,2,1" | ""
-  import   | "scan import wing.nrrd --at 1,1,0"                | ""
-  renumber | "scan renumber 1 300"                             | ""
-  displace | "scan renumber 3 2"                               | ""
-  fold     | "scan fold"                                       | ""
-}
-
-const whole_state: List<Text> = [
-  "scan volumes", "scan slice z 0", "scan slice z 1", "scan blocks", "scan check",
-]
-
 test "whatever fails, an edit is made whole or not at all" with scenarios {
   set_time_limit(120s)
   with_store(() => {
@@ -944,22 +879,6 @@ test "whatever fails, a store's first edit of blocks is made whole or not at all
   set_time_limit(120s)
   change = each(Edit.strokes, Edit.cut_rock, Edit.import, Edit.renumber)
   with_store(() => check_all_or_nothing(change.arguments, input: change.input, reads: whole_state))
-}
-
-fn set_mode(name: Str, mode: Int) { by_hand(() => file_details.chmod("scan/{name}", mode)) }
-
-fn leave_in_journal(command: Str, unsavable: Str) {
-  set_mode(unsavable, 0o444)
-  outcome = run_command("scan {command}")
-  set_mode(unsavable, 0o644)
-  expect outcome.exit_code == 0 and outcome.stderr.contains("the edit is saved, but stays")
-  expect read_file_bytes("scan/journal") is not none
-}
-
-// Merges, and then paints while the index can't be saved.
-fn leave_paint_in_journal() {
-  paint_merged_sample()
-  leave_in_journal("paint 3 box 0-1 0-2 0", unsavable: "index")
 }
 
 test "an edit that reached the journal has succeeded, and the next one applies it" with scenarios {
@@ -1019,18 +938,7 @@ test "damage is never shown, nor built on" (position: u16, bit: u8?) with scenar
   })
 }
 
-// The contents of every file in a store's folder, in the order of their names.
-type Backup = Map<Text, List<u8>>
-
 const file_names: List<Text> = ["labels", "index", "blocks", "journal"]
-
-fn back_up(path: Path = "scan") -> Backup {
-  by_hand(() => Map.of(io.list_names(path), name => (copy name, io.read("{path}/{name}"))))
-}
-
-fn lose_file(name: Str) {
-  main_host().edit_disk(disk => { _ = disk.files.swap_remove("scan/{name}") })
-}
 
 fn restore(backup: Backup, names: [Text]) {
   for name in names {
@@ -1180,11 +1088,6 @@ test "two commands at once act as if one ran after the other" with scenarios {
     second = each(Edit.cut, Edit.merge, Edit.displace).arguments
     check_concurrent(first, second, reads: whole_state, first_input: first_input)
   })
-}
-
-// Does what a user would, beside the program.
-fn by_hand<T: Owned>(work: fn() -> T fails io.Error) -> T {
-  main_host().run_function(() => work() catch e { panic("{e}") })
 }
 
 // How `scan` comes to name the second store in place of the first.
