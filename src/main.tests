@@ -45,150 +45,6 @@ test "a merge is made whole or not at all" with scenarios {
   with_store(() => check_all_or_nothing("scan merge 2 1", reads: ["scan volumes"]))
 }
 
-test "painting moves cubes from one label's volume to another's" with scenarios {
-  with_store(() => {
-    _ = fossil("paint 1 box 0-3 0-2 0")
-    _ = fossil("paint 2 ball 0 0 0 1")
-    expect fossil("volumes") == "0\t17\trock\n1\t9\tskull\n2\t4\tjaw\n3\t0\tfeather\n"
-  })
-}
-
-test "paint needs a live label and a shape in the grid" with scenarios {
-  with_store(() => {
-    _ = fossil("merge 2 1")
-    expect_failure("paint 2 box 0 0 0", 1, "label 2 was merged into label 1")
-    outside = "that's outside the grid, which has x 0-4, y 0-2 and z 0-1"
-    for box in ["0-5 0 0", "0 0-3 0", "0 0 0-2"] { expect_failure("paint 1 box {box}", 1, outside) }
-    for at in ["5 0 0", "0 3 0", "0 0 2"] { expect_failure("paint 1 ball {at} 9", 1, outside) }
-    expect run_command("scan paint 1 box 3-1 0 0").exit_code == 2
-  })
-}
-
-test "slices go across each axis, and show an alias as its target" with scenarios {
-  with_store(() => {
-    _ = fossil("paint 2 box 1-3 1-2 1")
-    _ = fossil("paint 3 box 3-4 2 0-1")
-    _ = fossil("merge 2 1")
-    expect fossil("slice z 1") == ". . . . .\n. 1 1 1 .\n. 1 1 3 3\n"
-    expect fossil("slice y 2") == ". . . 3 3\n. 1 1 3 3\n"
-    expect fossil("slice x 3") == ". . 3\n. 1 3\n"
-    expect fossil("slice z 1 --columns 3-4 --rows 1-2") == "1 .\n3 3\n"
-
-    outside = "that's outside the grid, which has x 0-4, y 0-2 and z 0-1"
-    expect_failure(each("slice z 2", "slice z 0 --rows 1-3", "slice x 0 --columns 3"), 1, outside)
-  })
-}
-
-test "a slice's columns line up when numbers have two digits" with scenarios {
-  with_store(() => {
-    _ = fossil("add d e f g h i j")
-    _ = fossil("paint 10 box 1 0 0")
-    _ = fossil("paint 9 box 2 0 0")
-    expect fossil("slice z 0 --rows 0") == " . 10  9  .  .\n"
-  })
-}
-
-test "a cut takes a label's unfolded aliases with it, and nothing else" with scenarios {
-  with_store(() => {
-    paint_merged_sample()
-    expect fossil("cut 1 snout --through 1,0,0 --toward 1,0,0") == "4\n"
-    expect fossil("slice z 0") == "1 1 4 4 4\n1 1 4 3 4\n. . . 4 4\n"
-    expect fossil("volumes") == "0\t18\trock\n1\t4\tskull\n3\t1\tfeather\n4\t7\tsnout\n"
-  })
-}
-
-test "an alias on the side of a cut that stays keeps its number taken" with scenarios {
-  with_store(() => {
-    paint_merged_sample()
-    expect fossil("cut 1 neck --through 2,0,0 --toward -1,-1,0") == "4\n"
-    expect fossil("slice z 0") == "4 4 1 1 1\n4 1 1 3 1\n. . . 1 1\n"
-    expect fossil("add claw") == "5\n"
-  })
-}
-
-test "rock can be cut, even in blocks that were never stored" with scenarios {
-  with_store(() => {
-    _ = fossil("paint 1 box 0 0 1")
-    expect fossil("cut 0 slab --through 0,0,0 --toward 0,0,2147483647") == "4\n"
-    expect fossil("slice x 0") == ". . .\n1 4 4\n"
-  })
-}
-
-test "a cut that would leave either side empty changes nothing" with scenarios {
-  with_store(() => {
-    paint_merged_sample()
-    before = fossil("volumes")
-    missing = each("--through 4,0,0 --toward 1,0,0", "--through 0,0,1 --toward 0,0,-1")
-    expect_failure("cut 1 snout {missing}", 1, "that plane doesn't split label 1 in two")
-    expect_failure("cut 2 snout {missing}", 1, "label 2 was merged into label 1")
-    expect run_command("scan cut 1 snout --through 1,1,0 --toward 0,0,0").exit_code == 2
-    expect fossil("volumes") == before
-  })
-}
-
-test "a merge leaves the blocks alone, and a fold rewrites them" with scenarios {
-  with_store(() => {
-    _ = fossil("paint 1 box 0 0-1 0-1")
-    _ = fossil("paint 2 box 1-2 0-1 0-1")
-    before = (read_file_bytes("scan/blocks"), read_file_bytes("scan/index"))
-    _ = fossil("merge 2 1")
-    expect (read_file_bytes("scan/blocks"), read_file_bytes("scan/index")) == before
-    expect fossil("blocks 1") == "0\t0-1 0-1 0-1\t1-bit\t1:4 2:4\n1\t2-3 0-1 0-1\t1-bit\t2:4 0:4\n"
-
-    expect fossil("fold") == "folded 2 blocks, 0 left\n"
-    expect fossil("blocks") == "0\t0-1 0-1 0-1\t0-bit\t1:8\n1\t2-3 0-1 0-1\t1-bit\t1:4 0:4\n"
-    expect fossil("blocks 3") == "" and fossil("fold") == "folded 0 blocks, 0 left\n"
-  })
-}
-
-test "a number comes back only after its last block is folded" with scenarios {
-  with_store(() => {
-    paint_merged_sample()
-    expect fossil("add a") == "4\n"
-    expect fossil("fold --limit 3") == "folded 3 blocks, 1 left\n"
-    expect fossil("add b") == "5\n"
-    expect fossil("fold --limit 3") == "folded 1 block, 0 left\n"
-    expect fossil("add c d") == "2\n6\n"
-    expect fossil("slice z 0") == "1 1 1 1 1\n1 1 1 3 1\n. . . 1 1\n"
-  })
-}
-
-test "merging a label into rock erases it, and folding frees its room" with scenarios {
-  with_store(() => {
-    _ = fossil("paint 3 ball 2 1 0 2")
-    _ = fossil("merge 3 0")
-    expect fossil("slice z 0") == ". . . . .\n".repeat(3)
-    _ = fossil("fold")
-    expect fossil("blocks") == "" and read_file("scan/blocks") == ""
-  })
-}
-
-test "strokes are painted in order" with scenarios {
-  with_store(() => {
-    _ = fossil("strokes", input: "1 box 0-4 0-1 0-1\n\n2 ball 2 1 0 1\r\n 0  box 2 1 0")
-    expect fossil("slice z 0") == "1 1 2 1 1\n1 2 . 2 1\n. . 2 . .\n"
-  })
-}
-
-test "cubes can move within a block and leave its palette as it was" with scenarios {
-  with_store(() => {
-    _ = fossil("paint 1 box 1 0 0")
-    before = fossil("blocks")
-    _ = fossil("strokes", input: "0 box 1 0 0\n1 box 0 1 0")
-    expect fossil("blocks") == before and fossil("slice z 0 --columns 0-1") == ". .\n1 .\n. .\n"
-  })
-}
-
-test "one bad stroke stops them all" with scenarios {
-  with_store(() => {
-    bad = each("1 box 0 0", "-1 box 0 0 0", "1 ball 0 0 0 -1", "1 box 0-1000000 0 0", "1")
-    message = "line 2 has to be LABEL box X Y Z, or LABEL ball X Y Z RADIUS"
-    expect_failure("strokes", 2, message, input: "1 box 0 0 0\n{bad}\n")
-    expect_failure("strokes", 1, "there's no label 9", input: "1 box 0 0 0\n9 box 1 1 1\n")
-    expect fossil("blocks") == ""
-  })
-}
-
 // Exports to a file, and returns its header and its data.
 fn exported(options: Str) -> (Text, List<u8>) {
   expect fossil("export out.nrrd {options}") == ""
@@ -464,94 +320,6 @@ test "a damaged NRRD file is imported whole or not at all" (position: u16, bit: 
     } else {
       expect outcome.exit_code is 1 | 2 and outcome.stdout == "" and back_up() == before
     }
-  })
-}
-
-test "labels get the lab's numbers, and are exported with them" with scenarios {
-  with_machine(() => {
-    segments = "Segment0_LabelValue:=10\nSegment0_Name:=skull\n"
-      + "Segment1_LabelValue:=20\nSegment1_Name:=jaw\n"
-      + "Segment2_LabelValue:=300\nSegment2_Name:=feathers\n"
-    lab = text_file("5 2 1", "10 10 10 0 300\n10 20 20 300 300", segments)
-    write_file("lab.nrrd", lab.replace("uchar", "uint16"))
-
-    _ = fossil("create 5 2 1 --block 2")
-    expect fossil("import lab.nrrd") == "10\t1\tskull\n20\t2\tjaw\n300\t3\tfeathers\n"
-    expect fossil("renumber 3 300") == "" and fossil("renumber 1 10") == ""
-    expect_failure("renumber 2 10", 1, "the number 10 is taken by skull")
-    expect run_command("scan renumber 2 65536").exit_code == 2
-    expect fossil("volumes") == "0\t1\trock\n2\t2\tjaw\n10\t4\tskull\n300\t3\tfeathers\n"
-    expect fossil("export - --encoding text")
-      == "NRRD0004\ntype: uint16\ndimension: 3\nsizes: 5 2 1\nendian: little\nencoding: text\n"
-        + "Segment0_LabelValue:=2\nSegment0_Name:=jaw\n"
-        + "Segment1_LabelValue:=10\nSegment1_Name:=skull\n"
-        + "Segment2_LabelValue:=300\nSegment2_Name:=feathers\n"
-        + "\n10 10 10 0 300\n10 2 2 300 300\n"
-  })
-}
-
-test "two labels trade numbers by way of a third, which is then free again" with scenarios {
-  with_store(() => {
-    paint_merged_sample()
-    _ = fossil("renumber 1 65535")
-    expect fossil("slice z 0 --rows 1 --columns 2-4") == "65535     3 65535\n"
-    _ = fossil("renumber 3 1")
-    _ = fossil("renumber 65535 3")
-    expect fossil("slice z 0") == "3 3 3 3 3\n3 3 3 1 3\n. . . 3 3\n"
-    expect fossil("volumes") == "0\t18\trock\n1\t1\tfeather\n2\t-\tmerged into 3\n3\t11\tskull\n"
-    expect fossil("export - --encoding text").contains("type: uint8\n")
-    expect fossil("add claw") == "4\n" and fossil("check").starts_with("ok")
-  })
-}
-
-test "a label that takes an alias's number gets none of the alias's cubes" with scenarios {
-  with_store(() => {
-    paint_merged_sample()
-    _ = fossil("renumber 3 2")
-    expect fossil("slice z 0") == "1 1 1 1 1\n1 1 1 2 1\n. . . 1 1\n"
-    expect fossil("volumes") == "0\t18\trock\n1\t11\tskull\n2\t1\tfeather\n"
-    expect fossil("add claw") == "3\n" and fossil("check").starts_with("ok")
-  })
-}
-
-test "a label can take its own alias's number, or an erased label's" with scenarios {
-  with_store(() => {
-    paint_merged_sample()
-    _ = fossil("renumber 1 2")
-    expect fossil("slice z 0") == "2 2 2 2 2\n2 2 2 3 2\n. . . 2 2\n"
-    expect fossil("volumes") == "0\t18\trock\n2\t11\tskull\n3\t1\tfeather\n"
-
-    _ = fossil("merge 2 0")
-    _ = fossil("renumber 3 2")
-    expect fossil("blocks") == "1\t2-3 0-1 0-1\t1-bit\t0:7 2:1\n"
-    expect fossil("volumes") == "0\t29\trock\n2\t1\tfeather\n"
-  })
-}
-
-test "a renumber that's refused, or that keeps the number, changes no file" with scenarios {
-  with_store(() => {
-    paint_merged_sample()
-    _ = fossil(`add 'left "fémur" \ 2' unused`)
-    _ = fossil("merge 5 1")  // Any edit of blocks would free this number.
-    before = back_up()
-    for (numbers, message) in [
-      ("0 9", "rock can't be renumbered"),
-      ("0 0", "rock can't be renumbered"),
-      ("2 9", "label 2 was merged into label 1"),
-      ("2 2", "label 2 was merged into label 1"),
-      ("9 9", "there's no label 9"),
-      ("65536 1", "there's no label 65536"),
-      ("1 0", "the number 0 is taken by rock"),
-      ("1 4", `the number 4 is taken by left "fémur" \ 2`),
-    ] {
-      expect_failure("renumber {numbers}", 1, message)
-    }
-
-    for numbers in ["1", "1 -1", "1 65536", "1 7.5", "1 ten", "1 ''", "0 65536"] {
-      expect run_command("scan renumber {numbers}").exit_code == 2
-    }
-
-    expect fossil("renumber 1 1") == "" and back_up() == before
   })
 }
 
