@@ -111,3 +111,28 @@ pub fn leave_paint_in_journal() {
   paint_merged_sample()
   leave_in_journal("paint 3 box 0-1 0-2 0", unsavable: "index")
 }
+
+pub fn restore(backup: Backup, names: [Text]) {
+  for name in names {
+    if backup.get(name) is some(contents) {
+      write_file("scan/{name}", contents)
+    } else {
+      lose_file(name)
+    }
+  }
+}
+
+// It leaves the files alone, so putting the right one back still mends the store.
+pub fn expect_to_report_damage(arguments: Str, input: Str = "") {
+  before = back_up()
+  outcome = run_command(arguments, input: input)
+  expect (arguments, outcome.exit_code, outcome.stdout) == (arguments, 3, "")
+  expect back_up() == before
+}
+
+pub fn expect_all_to_report_damage() {
+  expect_to_report_damage("scan export -")
+  expect_to_report_damage("scan renumber 1 1")
+  for arguments in whole_state { expect_to_report_damage(arguments) }
+  for change in Edit.all { expect_to_report_damage(change.arguments, change.input) }
+}
