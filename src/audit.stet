@@ -4,7 +4,7 @@ import ./block { Block }
 import ./catalog { Catalog }
 import ./geometry { BlockId }
 import ./labels { Label, rock }
-import ./store { Snapshot }
+import ./snapshot { Snapshot }
 
 pub type Mismatch = palette(BlockId) | index(Label) | volume(Label) | overlap
 

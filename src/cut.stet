@@ -5,7 +5,8 @@ import ./catalog { Catalog }
 import ./geometry { BlockId, Point, Region, positions_differ }
 import ./labels { Label, Labels, Name, same_numbers }
 import ./plane { Plane }
-import ./store { Snapshot, Transaction }
+import ./snapshot { Snapshot }
+import ./store { Transaction }
 
 // The cubes of `chosen` that the plane faces become `piece`.
 data Cut { chosen: Label, piece: Label, plane: Plane }

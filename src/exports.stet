@@ -8,7 +8,8 @@ import ./block { Block }
 import ./geometry { Coordinate, OutsideGrid, Point, Region, Span }
 import ./labels { Label, Labels, rock }
 import ./nrrd { Encoding, ValueType }
-import ./store { Snapshot }
+import ./snapshot { Snapshot }
+import ./store
 
 pub data InStore {}
 

@@ -78,6 +78,12 @@ pub fn Head.decode(sealed: [u8]) -> Head {
 
 pub fn Head.load(folder: Folder) -> Head { Head.decode(folder.read(:labels)) }
 
+// Returns none if the store's blocks have never been edited.
+pub fn read_index(folder: Folder, head: Head) -> List<u8>? {
+  if head.index_checksum is none and not folder.has(:index) { return none }
+  folder.read(:index)
+}
+
 // Fails unless these labels and this index were saved together.
 pub fn Head.check_index(self, encoded_index: [u8]) {
   if @index_checksum != checksum(encoded_index) { fail Damaged.index }

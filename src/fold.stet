@@ -3,7 +3,8 @@
 import ./catalog { Catalog }
 import ./geometry { BlockId }
 import ./labels { Label, same_numbers }
-import ./store { Snapshot, Transaction }
+import ./snapshot { Snapshot }
+import ./store { Transaction }
 
 pub data Progress { folded: Size, left: Size }
 

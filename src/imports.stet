@@ -11,7 +11,8 @@ import ./matching
 import ./nrrd { Header, Length, Value }
 import ./nrrd_data { Values }
 import ./slab { Slab }
-import ./store { Snapshot, Transaction }
+import ./snapshot { Snapshot }
+import ./store { Transaction }
 
 // Fails for anything but a regular file. One that's missing may yet be written, as by an export.
 pub fn check_kind(path: Path) {

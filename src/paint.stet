@@ -5,7 +5,8 @@ import ./catalog { Catalog }
 import ./geometry { BlockId, Grid, OutsideGrid, Point, Region, max_side, positions_differ }
 import ./labels { Label, Labels, same_numbers }
 import ./shapes { Shape }
-import ./store { Snapshot, Transaction }
+import ./snapshot { Snapshot }
+import ./store { Transaction }
 
 pub data Stroke { label: Label, shape: Shape }
 

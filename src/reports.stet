@@ -1,7 +1,7 @@
 // What the commands that read a store print.
 
 import ./labels { Label, Labels }
-import ./store { Snapshot }
+import ./snapshot { Snapshot }
 
 // Returns a line for each number that's taken, with a label's volume and name or an alias's target.
 pub fn volumes(labels: Labels) -> Text {

@@ -3,7 +3,7 @@
 import io
 import ./geometry { Coordinate, OutsideGrid, Point, Region, Span }
 import ./labels { Label, Labels, rock }
-import ./store { Snapshot }
+import ./snapshot { Snapshot }
 
 pub type Axis = x | y | z
 

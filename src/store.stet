@@ -12,7 +12,8 @@ import ./folder { Folder, FolderError }
 import ./geometry { BlockId, Grid }
 import ./index { Location, is_in, lists }
 import ./journal { Journal }
-import ./labels { Label, Labels, Name, is_swap, rock, same_numbers, volumes_follow }
+import ./labels { Label, Labels, Name, is_swap, same_numbers, volumes_follow }
+import ./snapshot { Snapshot }
 import ./space { FreeSpace }
 import ./turns
 
@@ -36,16 +37,10 @@ fn lock_to_edit(folder: Folder) -> io.Lock {
   lock
 }
 
-// Returns none if the store's blocks have never been edited.
-fn read_index(folder: Folder, head: Head) -> List<u8>? {
-  if head.index_checksum is none and not folder.has(:index) { return none }
-  folder.read(:index)
-}
-
 // Labels from an older backup pass their own checksum, and only the index shows that they're stale.
 fn load_current_head(folder: Folder) -> Head {
   head = Head.load(folder)
-  if read_index(folder, head) is some(encoded) { head.check_index(encoded) }
+  if files.read_index(folder, head) is some(encoded) { head.check_index(encoded) }
   head
 }
 
@@ -78,56 +73,6 @@ pub fn change_labels<T: Owned, E>(path: Path, change: fn(edit Labels) -> T fails
   answer = head.change_labels(change)
   folder.save(:labels, head.encode())
   answer
-}
-
-// A store as of its last commit. If that's still in the journal, it's read from there, so reading
-// never writes, and works on a full disk.
-pub type Snapshot { pub readonly catalog: Catalog, blocks: io.File?, pending: Journal? }
-
-fn Snapshot.load(folder: Folder) -> Snapshot {
-  blocks: io.File? = folder.open(:blocks) catch io.Error { reason: :missing, .. } { none }
-  if Journal.open(folder) is some(pending) {
-    return Snapshot { catalog: pending.catalog(), blocks, pending }
-  }
-
-  head = Head.load(folder)
-  catalog = if read_index(folder, head) is some(encoded) {
-    files.decode_catalog(head, encoded)
-  } else {
-    Catalog.new(head.grid, head.labels)
-  }
-
-  Snapshot { catalog, blocks, pending: none }
-}
-
-pub fn Snapshot.block(self, id: BlockId) -> Block {
-  claim if succeeds {
-    result.cubes().size == @catalog.grid.block_region(id).cube_count()
-  }
-
-  // It's rock if the index doesn't have it, and otherwise was read with the index's checksum.
-  claim if succeeds {
-    if @catalog.index.locations.get(id) is some(listed) {
-      files.read_block(location: listed) returned result
-    } else {
-      result.is_all_rock()
-    }
-  }
-
-  cube_count = @catalog.grid.block_region(id).cube_count()
-  location = @catalog.index.locations.get(id) else return Block.uniform(rock, cube_count)
-  stored = @read_stored(id, location)
-  if not stored.has_cubes(cube_count) { fail Damaged.block(id) }
-  stored
-}
-
-fn Snapshot.read_stored(self, id: BlockId, location: Location) -> Block {
-  if @pending is some(pending) and pending.summary.starts.get(id) is some(start) {
-    return files.read_block(pending.file, start, id, location)
-  }
-
-  some(file) = @blocks else fail Damaged.block(id)
-  files.read_block(file, location.extent.start, id, location)
 }
 
 // No edit starts until this is dropped.
