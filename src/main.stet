@@ -19,6 +19,7 @@ import ./matching
 import ./nrrd { Encoding }
 import ./paint { Stroke }
 import ./plane { Direction, Plane }
+import ./renumber
 import ./reports
 import ./shapes { Shape }
 import ./slice { Axis, Slice }
@@ -36,7 +37,7 @@ claim never uses files except [
   store.change_labels,
   store.edit_blocks_in,
   store.Transaction.rewrite,
-  store.Transaction.renumber,
+  renumber.renumber,
 ]
 
 // A path can come to lead somewhere else, so only an export writes to one. Everything else that's
@@ -152,13 +153,7 @@ fn run(folder: Path, command: Command) {
     :merge(source, target) => {
       store.change_labels(folder, (edit labels) => labels.merge(source, target))
     }
-    // An edit would free aliases, and this has to change nothing.
-    :renumber(label, number) if label == number => {
-      store.read_labels(folder).check_renumber(label, number)
-    }
-    :renumber(label, number) => {
-      store.edit_blocks(folder, (edit transaction) => transaction.renumber(label, number))
-    }
+    :renumber(label, number) => renumber.run(folder, label, number)
     :cut(label, name, options) => {
       plane = Plane { through: options.through, toward: options.toward }
       piece = store.edit_blocks(

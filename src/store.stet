@@ -10,9 +10,9 @@ import ./catalog { Catalog }
 import ./files { Damaged, Head }
 import ./folder { Folder, FolderError }
 import ./geometry { BlockId, Grid }
-import ./index { Location, is_in, lists }
+import ./index { Location, is_in }
 import ./journal { Journal }
-import ./labels { Label, Labels, Name, is_swap, same_numbers, volumes_follow }
+import ./labels { Label, Labels, Name, same_numbers }
 import ./snapshot { Snapshot }
 import ./space { FreeSpace }
 import ./turns
@@ -153,7 +153,7 @@ pub fn Transaction.rewrite(edit self, id: BlockId, change: pure fn(Block, Labels
 }
 
 // Unless a block is all rock, it's in the journal, and the index has its size and checksum.
-spec fn is_in_draft(id: BlockId, block: Block, location: Location?) -> Bool {
+pub spec fn is_in_draft(id: BlockId, block: Block, location: Location?) -> Bool {
   location is none
     or (location is some(place) and any journal.Draft.add(_, added, encoded) returned _ {
       added == id
@@ -163,73 +163,19 @@ spec fn is_in_draft(id: BlockId, block: Block, location: Location?) -> Bool {
     })
 }
 
-// Gives a label a number, and rewrites each block that mentions that or its old one. If an alias
-// had the number, it's folded in the same pass, since a block can't be rewritten twice.
-pub fn Transaction.renumber(edit self, label: Label, number: Label) {
+// Gives a label a number in the labels and the index, but not yet in the palettes. The caller has
+// to go on to `swap_in_block` for each block that mentions either number, so package.stet keeps
+// these two methods to src/renumber.stet.
+pub fn Transaction.swap_in_catalog(edit self, label: Label, number: Label) {
   require @draft.starts.is_empty()
-  spec start = (old self).catalog()
 
-  claim never uses files except [files.read, journal.Draft.add]
-  claim if succeeds { start.labels.can_renumber(label, number) }
-
-  // The label has the number, and every label keeps its name. It keeps its volume too, unless a
-  // block was forged.
-  claim if succeeds { is_swap(start.labels, @catalog().labels, label, number) }
-  claim if succeeds and all_read_were_exact() {
-    volumes_follow(start.labels, @catalog().labels, label, number)
-  }
-
-  // Each cube of a block that's rewritten has the label that it had, and not under an alias. No
-  // palette is left with the old number.
-  claim before Catalog.replace(_, id, before, after, _) {
-    any Snapshot.block(_, read_id) returned found {
-      read_id == id
-        and before == found.with_swapped(label, number)
-        and is_renumbered(after, found, start.labels, label, number)
-    }
-  }
-
-  claim before Catalog.replace(_, id, _, after, location) { is_in_draft(id, after, location) }
-
-  // No block is skipped that mentions either number.
-  claim if succeeds {
-    every id: BlockId {
-      if start.index.touches(label, id) or start.index.touches(number, id) { was_replaced(id) }
-    }
-  }
-
-  ids = @snapshot.catalog.blocks_mentioning(stored => stored == label or stored == number)
   @snapshot.catalog.renumber(label, number)
-  for at, id in ids {
-    invariant is_swap(start.labels, @catalog().labels, label, number)
-    invariant if all_read_were_exact() {
-      volumes_follow(start.labels, @catalog().labels, label, number)
-    }
-
-    invariant every done in ids[..at] { was_replaced(done) }
-
-    before = @snapshot.block(id).with_swapped(label, number)
-    @replace(id, before, before.folded(@snapshot.catalog.labels))
-  }
 }
 
-spec fn all_read_were_exact() -> Bool {
-  every Snapshot.block(_, _) returned found { found.is_exact() }
-}
-
-spec fn is_renumbered(
-  after: Block,
-  before: Block,
-  labels: Labels,
-  label: Label,
-  number: Label,
-) -> Bool {
-  after.cubes().size == before.cubes().size
-    and (label == number or not lists(after.palette, label))
-    and every i, cube in after.cubes() {
-      was = labels.resolve(before.cubes()[i])
-      cube == if was == label { number } else { was }
-    }
+// Trades the two numbers in a block's palette, as the catalog already has, and folds the block.
+pub fn Transaction.swap_in_block(edit self, id: BlockId, label: Label, number: Label) {
+  before = @snapshot.block(id).with_swapped(label, number)
+  @replace(id, before, before.folded(@snapshot.catalog.labels))
 }
 
 fn Transaction.replace(edit self, id: BlockId, before: Block, after: Block) {
@@ -263,7 +209,8 @@ pub spec fn was_rewritten(id: Int) -> Bool {
   any Transaction.rewrite(_, rewritten, _) returned _ { rewritten == id }
 }
 
-// Whether `rewrite` found that a block had to change.
+// Whether a block has been replaced, in the call that a claim is about. `rewrite` does that only if
+// the block changes, and a renumber's `swap_in_block` always does.
 pub spec fn was_replaced(id: Int) -> Bool {
   any Catalog.replace(_, replaced, _, _, _) returned _ { replaced == id }
 }
