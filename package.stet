@@ -4,5 +4,5 @@ stet 55 sha384:26ddffcae810c9e652173bd82c143449b901fbec22662ef3d37be99e9c436ea6b
 limits src/main.stet
   may edit $1, $2
   only src/catalog may use src/labels.Labels.release
-  only src/renumber may use src/store.Transaction.swap_in_catalog
-  only src/renumber may use src/store.Transaction.swap_in_block
+  only src/renumber may use src/transaction.Transaction.swap_in_catalog
+  only src/renumber may use src/transaction.Transaction.swap_in_block

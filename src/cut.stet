@@ -6,7 +6,7 @@ import ./geometry { BlockId, Point, Region, positions_differ }
 import ./labels { Label, Labels, Name, same_numbers }
 import ./plane { Plane }
 import ./snapshot { Snapshot }
-import ./store { Transaction }
+import ./transaction { Transaction, was_replaced, was_rewritten }
 
 // The cubes of `chosen` that the plane faces become `piece`.
 data Cut { chosen: Label, piece: Label, plane: Plane }
@@ -44,7 +44,7 @@ pub fn cut(edit transaction: Transaction, chosen: Label, name: Name, plane: Plan
           and id == start.grid.block_of(point)
           and plane.faces(point)
           and start.may_have(id, chosen) {
-        store.was_rewritten(id)
+        was_rewritten(id)
       }
     }
   }
@@ -62,7 +62,7 @@ pub fn cut(edit transaction: Transaction, chosen: Label, name: Name, plane: Plan
     invariant every done in ids[..at] {
       every point: Point {
         if grid.region().has(point) and done == grid.block_of(point) and plane.faces(point) {
-          store.was_rewritten(done)
+          was_rewritten(done)
         }
       }
     }
@@ -80,7 +80,7 @@ pub fn cut(edit transaction: Transaction, chosen: Label, name: Name, plane: Plan
 // A block that's been read is only left as it was if it has nothing to cut.
 spec fn leaves_none_uncut(start: Catalog, plan: Cut) -> Bool {
   after Snapshot.block(_, id) returned found {
-    store.was_replaced(id)
+    was_replaced(id)
       or (id < start.grid.block_count()
         and is_cut(found, found, start.labels, start.grid.block_region(id), plan))
   }

@@ -3,6 +3,7 @@ import tasks
 import ./geometry { Grid }
 import ./labels { rock }
 import ./plane { Direction }
+import ./store
 
 with Fs, Disk, FileInfo, FileControl = FakeDisk.new()
 

@@ -4,7 +4,7 @@ import ./catalog { Catalog }
 import ./geometry { BlockId }
 import ./labels { Label, same_numbers }
 import ./snapshot { Snapshot }
-import ./store { Transaction }
+import ./transaction { Transaction, was_replaced, was_rewritten }
 
 pub data Progress { folded: Size, left: Size }
 
@@ -20,8 +20,7 @@ pub fn fold(edit transaction: Transaction, max_blocks: Size?) -> Progress {
   // A block that's read is only left as it was if it mentions no alias.
   claim if succeeds {
     after Snapshot.block(_, id) returned found {
-      store.was_replaced(id)
-        or every tally in found.palette { not start.labels.is_alias(tally.label) }
+      was_replaced(id) or every tally in found.palette { not start.labels.is_alias(tally.label) }
     }
   }
 
@@ -29,7 +28,7 @@ pub fn fold(edit transaction: Transaction, max_blocks: Size?) -> Progress {
   claim if succeeds and max_blocks is none { result.left == 0 }
   claim if succeeds and result.left == 0 {
     every alias: Label, id: BlockId {
-      if start.labels.is_alias(alias) and start.index.touches(alias, id) { store.was_rewritten(id) }
+      if start.labels.is_alias(alias) and start.index.touches(alias, id) { was_rewritten(id) }
     }
   }
 
@@ -38,7 +37,7 @@ pub fn fold(edit transaction: Transaction, max_blocks: Size?) -> Progress {
   chosen = waiting.first_items(max_blocks else waiting.size)
   for at, id in chosen {
     invariant same_numbers(transaction.catalog().labels, start.labels)
-    invariant every done in chosen[..at] { store.was_rewritten(done) }
+    invariant every done in chosen[..at] { was_rewritten(done) }
 
     transaction.rewrite(id, (block, labels) => block.folded(labels))
   }

@@ -12,7 +12,7 @@ import ./nrrd { Header, Length, Value }
 import ./nrrd_data { Values }
 import ./slab { Slab }
 import ./snapshot { Snapshot }
-import ./store { Transaction }
+import ./transaction { Transaction, was_replaced, was_rewritten }
 
 // Fails for anything but a regular file. One that's missing may yet be written, as by an export.
 pub fn check_kind(path: Path) {
@@ -115,7 +115,7 @@ fn lay(edit transaction: Transaction, slab: Slab, is_overlay: Bool) {
   claim if succeeds {
     every point: Point {
       if start.grid.region().has(point) and slab.region.has(point) {
-        store.was_rewritten(start.grid.block_of(point))
+        was_rewritten(start.grid.block_of(point))
       }
     }
   }
@@ -125,7 +125,7 @@ fn lay(edit transaction: Transaction, slab: Slab, is_overlay: Bool) {
   for at, id in ids {
     invariant leaves_none_out(start, slab, is_overlay)
     invariant same_numbers(transaction.catalog().labels, start.labels)
-    invariant every done in ids[..at] { store.was_rewritten(done) }
+    invariant every done in ids[..at] { was_rewritten(done) }
 
     region = grid.block_region(id)
     transaction.rewrite(id, (block, labels) => slab.lay_on(block, labels, region, is_overlay))
@@ -135,7 +135,7 @@ fn lay(edit transaction: Transaction, slab: Slab, is_overlay: Bool) {
 // A block that's been read is only left as it was if the slab wouldn't change it.
 spec fn leaves_none_out(start: Catalog, slab: Slab, is_overlay: Bool) -> Bool {
   after Snapshot.block(_, id) returned found {
-    store.was_replaced(id)
+    was_replaced(id)
       or (id < start.grid.block_count()
         and slab.is_laid(
           found.cubes(),

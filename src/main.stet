@@ -25,6 +25,7 @@ import ./shapes { Shape }
 import ./slice { Axis, Slice }
 import ./store
 import ./strokes
+import ./transaction { Transaction }
 
 // A command has no other way to change a file.
 claim never uses files except [
@@ -36,7 +37,7 @@ claim never uses files except [
   store.create,
   store.change_labels,
   store.edit_blocks_in,
-  store.Transaction.rewrite,
+  Transaction.rewrite,
   renumber.renumber,
 ]
 

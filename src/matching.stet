@@ -2,7 +2,7 @@
 
 import ./labels { Label, Labels, Name, rock }
 import ./nrrd { Value }
-import ./store { Transaction }
+import ./transaction { Transaction }
 
 pub data Ambiguous { value: Value, name: Name }
 

@@ -1,6 +1,7 @@
 import io
 import system { FakeDisk }
 import ./geometry { Grid }
+import ./store
 
 with Fs, Disk, FileInfo, FileControl = FakeDisk.new()
 

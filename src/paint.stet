@@ -6,7 +6,7 @@ import ./geometry { BlockId, Grid, OutsideGrid, Point, Region, max_side, positio
 import ./labels { Label, Labels, same_numbers }
 import ./shapes { Shape }
 import ./snapshot { Snapshot }
-import ./store { Transaction }
+import ./transaction { Transaction, was_replaced, was_rewritten }
 
 pub data Stroke { label: Label, shape: Shape }
 
@@ -25,7 +25,7 @@ pub fn paint(edit transaction: Transaction, strokes: [Stroke]) {
   claim if succeeds {
     every point: Point, was: Label {
       if start.grid.region().has(point) and painted(strokes, point, was) != was {
-        store.was_rewritten(start.grid.block_of(point))
+        was_rewritten(start.grid.block_of(point))
       }
     }
   }
@@ -40,7 +40,7 @@ pub fn paint(edit transaction: Transaction, strokes: [Stroke]) {
   for id, reaching in by_block {
     invariant leaves_none_unpainted(start, strokes)
     invariant same_numbers(transaction.catalog().labels, start.labels)
-    invariant every done, _ in by_block { _rest.has(done) or store.was_rewritten(done) }
+    invariant every done, _ in by_block { _rest.has(done) or was_rewritten(done) }
 
     region = grid.block_region(id)
     prove every point: Point, was: Label {
@@ -56,7 +56,7 @@ pub fn paint(edit transaction: Transaction, strokes: [Stroke]) {
 // A block that's been read is only left as it was if the strokes wouldn't change it.
 spec fn leaves_none_unpainted(start: Catalog, strokes: [Stroke]) -> Bool {
   after Snapshot.block(_, id) returned found {
-    store.was_replaced(id)
+    was_replaced(id)
       or (id < start.grid.block_count()
         and is_painted(found.cubes(), found, start.labels, start.grid.block_region(id), strokes))
   }

@@ -7,7 +7,8 @@ import ./index { lists }
 import ./journal
 import ./labels { Label, Labels, is_swap, volumes_follow }
 import ./snapshot { Snapshot }
-import ./store { Transaction }
+import ./store
+import ./transaction { Transaction, is_in_draft, was_replaced }
 
 pub fn run(store_path: Path, label: Label, number: Label) {
   if label == number {
@@ -46,14 +47,12 @@ fn renumber(edit transaction: Transaction, label: Label, number: Label) {
     }
   }
 
-  claim before Catalog.replace(_, id, _, after, location) { store.is_in_draft(id, after, location) }
+  claim before Catalog.replace(_, id, _, after, location) { is_in_draft(id, after, location) }
 
   // No block is skipped that mentions either number.
   claim if succeeds {
     every id: BlockId {
-      if start.index.touches(label, id) or start.index.touches(number, id) {
-        store.was_replaced(id)
-      }
+      if start.index.touches(label, id) or start.index.touches(number, id) { was_replaced(id) }
     }
   }
 
@@ -65,7 +64,7 @@ fn renumber(edit transaction: Transaction, label: Label, number: Label) {
       volumes_follow(start.labels, transaction.catalog().labels, label, number)
     }
 
-    invariant every done in ids[..at] { store.was_replaced(done) }
+    invariant every done in ids[..at] { was_replaced(done) }
 
     transaction.swap_in_block(id, label, number)
   }

@@ -1,6 +1,9 @@
+import bytes
 import system { FakeDisk }
 import tasks
-import ./labels { rock }
+import ./block { Block }
+import ./catalog { Catalog }
+import ./labels { Label, rock }
 
 with Fs, Disk, FileInfo, FileControl = FakeDisk.new()
 
