@@ -5,6 +5,7 @@
 import io
 import ./block { max_cubes }
 import ./catalog { Catalog }
+import ./folder { Folder }
 import ./geometry { Coordinate, Grid, OutsideGrid, Point, Region, Side, Span }
 import ./labels { Label, Name, rock, same_numbers }
 import ./matching
@@ -12,10 +13,22 @@ import ./nrrd { Header, Length, Value }
 import ./nrrd_data { Values }
 import ./slab { Slab }
 import ./snapshot { Snapshot }
+import ./store
 import ./transaction { Transaction, was_replaced, was_rewritten }
 
+// Returns a line for each value that occurs, with its label and its name.
+pub fn run(store_path: Path, file_path: Path, at: Point, is_overlay: Bool) -> Text {
+  folder = Folder.open_to_edit(store_path)
+
+  // A pipe's writer may hold the store, so a pipe is refused before the import waits its turn.
+  check_kind(file_path)
+  store.edit_blocks_in(folder, (edit transaction) => {
+    put(edit transaction, io.open(file_path), at, is_overlay)
+  })
+}
+
 // Fails for anything but a regular file. One that's missing may yet be written, as by an export.
-pub fn check_kind(path: Path) {
+fn check_kind(path: Path) {
   file = io.open(path) catch io.Error { reason: :missing, .. } { return }
   match file.stat().kind {
     :file => {}
@@ -24,8 +37,7 @@ pub fn check_kind(path: Path) {
   }
 }
 
-// Returns a line for each value that occurs, with its label and its name.
-pub fn put(edit transaction: Transaction, file: io.File, at: Point, is_overlay: Bool) -> Text {
+fn put(edit transaction: Transaction, file: io.File, at: Point, is_overlay: Bool) -> Text {
   file.fail_if_changed(() => {
     var input = file.reader()
     header = Header.read(edit input)

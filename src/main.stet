@@ -178,14 +178,7 @@ fn run(folder: Path, command: Command) {
     :check => print_line(store.read(folder, audit.audit))
     :export(file, options) => exports.save(folder, file.path(), options.box, options.encoding)
     :import(file, options) => {
-      opened = Folder.open_to_edit(folder)
-
-      // A pipe's writer may hold the store, so this can't wait its turn.
-      imports.check_kind(file.path())
-      lines = store.edit_blocks_in(opened, (edit transaction) => {
-        imports.put(edit transaction, io.open(file.path()), options.at, options.overlay)
-      })
-
+      lines = imports.run(folder, file.path(), options.at, options.overlay)
       io.with_stdout(add => add(lines))
     }
   }

@@ -94,11 +94,13 @@ pub fn read<T: Owned, E>(path: Path, look: fn(Snapshot) -> T fails E | Damaged |
   look(reading.snapshot)
 }
 
+// Makes all of the edit or none of it. If `work` fails, the store is as it was.
 pub fn edit_blocks<T: Owned, E>(path: Path, work: fn(edit Transaction) -> T fails E) -> T {
   edit_blocks_in(Folder.open_to_edit(path), work)
 }
 
-// Makes all of the edit or none of it. If `work` fails, the store is as it was.
+// This is `edit_blocks` for a caller that has opened the folder itself. An import does, since it
+// checks its file after it has settled on a store, but before it waits its turn.
 pub fn edit_blocks_in<T: Owned, E>(folder: Folder, work: fn(edit Transaction) -> T fails E) -> T {
   // It starts from the last commit, and changes the store only by way of the journal.
   claim before Folder.save_by_writer(_, _, _) { lock_to_edit returned _ }
