@@ -18,16 +18,16 @@ pub InStore is Shown {
 }
 
 // Prints the file if it has no path.
-pub fn save(folder: Path, out: Path?, chosen: Region?, encoding: Encoding) {
+pub fn save(store_path: Path, out: Path?, chosen: Region?, encoding: Encoding) {
   // It only writes the file that was named, and only once that's known to be outside the store.
   claim never uses files except [files.read, io.Folder.lock, Disk.lock, io.save_or_print]
   claim before io.save_or_print(written, _) {
     written == out
-      and if out is some(path) { leads_into(path, folder) returned false } else { true }
+      and if out is some(path) { leads_into(path, store_path) returned false } else { true }
   }
 
-  if out is some(path) and leads_into(path, folder) { fail InStore {} }
-  reading = store.start_reading(folder)
+  if out is some(path) and leads_into(path, store_path) { fail InStore {} }
+  reading = store.start_reading(store_path)
   grid = reading.snapshot.catalog.grid
   box = chosen else grid.region()
   if not grid.region().has(box.far_corner()) { fail OutsideGrid { grid } }
@@ -35,8 +35,8 @@ pub fn save(folder: Path, out: Path?, chosen: Region?, encoding: Encoding) {
 }
 
 // `is_within` doesn't follow a link to a file that isn't there yet, but a save does.
-fn leads_into(path: Path, folder: Path) -> Bool {
-  io.is_within(file_details.resolve_link(path), folder)
+fn leads_into(path: Path, store_path: Path) -> Bool {
+  io.is_within(file_details.resolve_link(path), store_path)
 }
 
 fn write(snapshot: Snapshot, box: Region, encoding: Encoding, add: fn([u8]) fails io.Error) {

@@ -1,5 +1,8 @@
 // A store's folder, which a command opens once. It keeps that same folder even if it's moved, or
 // its path comes to lead to another.
+//
+// Throughout the program, a `folder` is one of these, and a `store_path` is the path that the user
+// gave. Only the first is sure to stay the same store, so an edit makes all its changes through it.
 
 import file_changes { SaveOptions, Writer }
 import file_details
@@ -114,12 +117,14 @@ fn Folder.follow(self, link: StoreFile) -> Text {
   }
 }
 
-// A path made with `@name` would count as data, and some links wouldn't be followed.
-fn StoreFile.path_in(self, folder: Path) -> Path {
+// Each name is written out on purpose. Stet treats a name that's filled in as the program runs, as
+// in "{store_path}/{@name}", as untrusted input. It would then refuse a link that steps out of the
+// folder and back in, such as one to ../scan/it, which a store is allowed to have.
+fn StoreFile.path_in(self, store_path: Path) -> Path {
   match self {
-    :labels => "{folder}/labels"
-    :index => "{folder}/index"
-    :blocks => "{folder}/blocks"
-    :journal => "{folder}/journal"
+    :labels => "{store_path}/labels"
+    :index => "{store_path}/index"
+    :blocks => "{store_path}/blocks"
+    :journal => "{store_path}/journal"
   }
 }

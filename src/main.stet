@@ -127,14 +127,14 @@ const storage_failed: u8 = 3
 // Unlike `Console.print`, this fails if the output is lost.
 fn print_line(line: Str) { io.with_stdout(add => add("{line}\n")) }
 
-fn paint_strokes(folder: Path, in_order: [Stroke]) {
-  store.edit_blocks(folder, (edit transaction) => paint.paint(edit transaction, in_order))
+fn paint_strokes(store_path: Path, in_order: [Stroke]) {
+  store.edit_blocks(store_path, (edit transaction) => paint.paint(edit transaction, in_order))
 }
 
 // The lines before a damaged block are printed too.
-fn print_blocks(folder: Path, label: Label?) {
+fn print_blocks(store_path: Path, label: Label?) {
   var lines = ""
-  store.read(folder, snapshot => reports.blocks(snapshot, label, edit lines)) catch e {
+  store.read(store_path, snapshot => reports.blocks(snapshot, label, edit lines)) catch e {
     io.with_stdout(add => add(lines))
     fail e
   }
@@ -142,43 +142,46 @@ fn print_blocks(folder: Path, label: Label?) {
   io.with_stdout(add => add(lines))
 }
 
-fn run(folder: Path, command: Command) {
+fn run(store_path: Path, command: Command) {
   match command {
-    :create(x, y, z, options) => store.create(folder, Grid { x, y, z, block_side: options.block })
+    :create(x, y, z, options) =>
+      store.create(store_path, Grid { x, y, z, block_side: options.block })
     :add(names) => {
-      added = store.change_labels(folder, (edit labels) => labels.add(names))
+      added = store.change_labels(store_path, (edit labels) => labels.add(names))
       print_line(added.map(label => "{label}").join("\n"))
     }
-    :paint(label, shape) => paint_strokes(folder, [Stroke { label, shape }])
-    :strokes => paint_strokes(folder, strokes.read(io.stdin()))
+    :paint(label, shape) => paint_strokes(store_path, [Stroke { label, shape }])
+    :strokes => paint_strokes(store_path, strokes.read(io.stdin()))
     :merge(source, target) => {
-      store.change_labels(folder, (edit labels) => labels.merge(source, target))
+      store.change_labels(store_path, (edit labels) => labels.merge(source, target))
     }
-    :renumber(label, number) => renumber.run(folder, label, number)
+    :renumber(label, number) => renumber.run(store_path, label, number)
     :cut(label, name, options) => {
       plane = Plane { through: options.through, toward: options.toward }
       piece = store.edit_blocks(
-        folder,
+        store_path,
         (edit transaction) => cut.cut(edit transaction, label, name, plane),
       )
       print_line("{piece}")
     }
     :fold(options) => {
-      done =
-        store.edit_blocks(folder, (edit transaction) => fold.fold(edit transaction, options.limit))
+      done = store.edit_blocks(
+        store_path,
+        (edit transaction) => fold.fold(edit transaction, options.limit),
+      )
       print_line("folded {done.folded.with_noun("block", "blocks")}, {done.left} left")
     }
     :slice(axis, at, window) => {
       layer = Slice { axis, at, columns: window.columns, rows: window.rows }
-      reading = store.start_reading(folder)
+      reading = store.start_reading(store_path)
       io.with_stdout(add => slice.print(reading.snapshot, layer, add))
     }
-    :volumes => io.with_stdout(add => add(reports.volumes(store.read_labels(folder))))
-    :blocks(label) => print_blocks(folder, label)
-    :check => print_line(store.read(folder, audit.audit))
-    :export(file, options) => exports.save(folder, file.path(), options.box, options.encoding)
+    :volumes => io.with_stdout(add => add(reports.volumes(store.read_labels(store_path))))
+    :blocks(label) => print_blocks(store_path, label)
+    :check => print_line(store.read(store_path, audit.audit))
+    :export(file, options) => exports.save(store_path, file.path(), options.box, options.encoding)
     :import(file, options) => {
-      lines = imports.run(folder, file.path(), options.at, options.overlay)
+      lines = imports.run(store_path, file.path(), options.at, options.overlay)
       io.with_stdout(add => add(lines))
     }
   }

@@ -14,8 +14,8 @@ import ./snapshot { Snapshot }
 import ./transaction { Transaction }
 import ./turns
 
-pub fn create(path: Path, grid: Grid) {
-  folder = Folder.open_or_create(path)
+pub fn create(store_path: Path, grid: Grid) {
+  folder = Folder.open_or_create(store_path)
   _lock = turns.wait_to_edit(folder)
   if not folder.opened.list_names().all(name => file_trees.is_unfinished(name)) {
     fail FolderError.not_empty
@@ -41,17 +41,17 @@ fn load_current_head(folder: Folder) -> Head {
   head
 }
 
-pub fn read_labels(path: Path) -> Labels {
+pub fn read_labels(store_path: Path) -> Labels {
   claim never uses files except [files.read, io.Folder.lock, Disk.lock]
 
-  folder = Folder.open_to_read(path)
+  folder = Folder.open_to_read(store_path)
   _lock = turns.wait_to_read(folder)
   if Journal.open(folder) is some(pending) { return pending.summary.head.labels }
   load_current_head(folder).labels
 }
 
 // This replaces one small file. It reads no block, and only takes the index's checksum.
-pub fn change_labels<T: Owned, E>(path: Path, change: fn(edit Labels) -> T fails E) -> T {
+pub fn change_labels<T: Owned, E>(store_path: Path, change: fn(edit Labels) -> T fails E) -> T {
   // It starts from the last commit, and changes the store by one save, which is durable.
   claim before load_current_head(_) { lock_to_edit returned _ }
   claim before Head.change_labels(head, _) { last load_current_head returned head }
@@ -64,7 +64,7 @@ pub fn change_labels<T: Owned, E>(path: Path, change: fn(edit Labels) -> T fails
       and any Head.change_labels(changed, _) returned _ { saved == changed.encode() }
   }
 
-  folder = Folder.open_to_edit(path)
+  folder = Folder.open_to_edit(store_path)
   _lock = lock_to_edit(folder)
   var head = load_current_head(folder)
   answer = head.change_labels(change)
@@ -76,27 +76,30 @@ pub fn change_labels<T: Owned, E>(path: Path, change: fn(edit Labels) -> T fails
 pub type Reading { folder: Folder, lock: io.Lock, pub readonly snapshot: Snapshot }
 
 // This is for a caller that prints or writes a file as it reads, which `read` doesn't allow.
-pub fn start_reading(path: Path) -> Reading {
+pub fn start_reading(store_path: Path) -> Reading {
   claim never uses files except [files.read, io.Folder.lock, Disk.lock]
 
-  folder = Folder.open_to_read(path)
+  folder = Folder.open_to_read(store_path)
   lock = turns.wait_to_read(folder)
   Reading { lock, snapshot: Snapshot.load(folder), folder }
 }
 
-pub fn read<T: Owned, E>(path: Path, look: fn(Snapshot) -> T fails E | Damaged | io.Error) -> T {
+pub fn read<T: Owned, E>(
+  store_path: Path,
+  look: fn(Snapshot) -> T fails E | Damaged | io.Error,
+) -> T {
   claim never uses files except [files.read, io.Folder.lock, Disk.lock]
 
   // What reads the output may be waiting to edit, so nothing is printed while the store is held.
   claim never uses Stdout
 
-  reading = start_reading(path)
+  reading = start_reading(store_path)
   look(reading.snapshot)
 }
 
 // Makes all of the edit or none of it. If `work` fails, the store is as it was.
-pub fn edit_blocks<T: Owned, E>(path: Path, work: fn(edit Transaction) -> T fails E) -> T {
-  edit_blocks_in(Folder.open_to_edit(path), work)
+pub fn edit_blocks<T: Owned, E>(store_path: Path, work: fn(edit Transaction) -> T fails E) -> T {
+  edit_blocks_in(Folder.open_to_edit(store_path), work)
 }
 
 // This is `edit_blocks` for a caller that has opened the folder itself. An import does, since it
