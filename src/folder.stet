@@ -6,11 +6,12 @@
 
 import file_changes { SaveOptions, Writer }
 import file_details
+import file_trees
 import io
 import system { Disk }
 import unix { FileInfo }
 
-pub type Folder { pub readonly opened: io.Folder, path: Path }
+pub type Folder { opened: io.Folder, path: Path }
 
 pub type StoreFile = labels | index | blocks | journal
 
@@ -48,10 +49,16 @@ fn find_store(path: Path, open: fn() -> io.Folder fails io.Error) -> Folder {
   folder
 }
 
+// The leftovers of a save that was killed don't count.
+pub fn Folder.is_empty(self) -> Bool {
+  @opened.list_names().all(name => file_trees.is_unfinished(name))
+}
+
 pub fn Folder.has(self, file: StoreFile) -> Bool { @opened.exists(file.name) }
 pub fn Folder.size_of(self, file: StoreFile) -> Int? { @opened.stat(@locate(file))?.size }
 pub fn Folder.read(self, file: StoreFile) -> List<u8> { @opened.read(@locate(file)) }
 pub fn Folder.open(self, file: StoreFile) -> io.File { @opened.open(@locate(file)) }
+pub fn Folder.remove(self, file: StoreFile) { @opened.remove(file.name) }
 
 pub fn Folder.open_to_write(self, file: StoreFile) -> io.File {
   claim if succeeds {
@@ -93,6 +100,25 @@ pub fn Folder.save_by_writer<E>(self, file: StoreFile, fill: fn(edit Writer) fai
     pending.commit()
   })
 }
+
+// Waits for the lock on the whole folder. src/turns.stet decides when to ask for it.
+pub fn Folder.lock(self, shared: Bool) -> io.Lock { @opened.lock(shared: shared) }
+
+// Locks on a folder's bytes are independent of the lock on the whole, and last until it's closed.
+pub fn Folder.lock_byte(self, at: Int, mode: system.Lock) {
+  if Disk.lock(@opened.handle, at, 1, mode) is :failed(reason) { fail @error(reason) }
+}
+
+// Whether another command has locked any byte from `start` up to, but not including, `end`.
+pub fn Folder.has_locked_byte(self, start: Int, end: Int) -> Bool {
+  match Disk.is_locked(@opened.handle, start, end - start) {
+    :locked => true
+    :unlocked => false
+    :failed(reason) => fail @error(reason)
+  }
+}
+
+pub fn Folder.error(self, reason: system.FsError) -> io.Error { @opened.error("", reason) }
 
 // Returns a file's path from this folder. It may be a link, which an io.Folder wouldn't follow.
 fn Folder.locate(self, file: StoreFile) -> Text {

@@ -171,7 +171,7 @@ pub fn apply(folder: Folder) {
   blocks.sync()
   folder.save(:index, journal.summary.encoded_index)
   folder.save(:labels, journal.summary.head.encode())
-  folder.opened.remove(StoreFile.journal.name)
+  folder.remove(:journal)
 }
 
 spec fn is_written(blocks: io.File, location: Location?) -> Bool {

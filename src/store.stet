@@ -2,7 +2,6 @@
 // while it works, and commits what it has changed.
 
 import file_changes
-import file_trees
 import io
 import system { Disk, Stdout }
 import ./files { Damaged, Head }
@@ -17,9 +16,7 @@ import ./turns
 pub fn create(store_path: Path, grid: Grid) {
   folder = Folder.open_or_create(store_path)
   _lock = turns.wait_to_edit(folder)
-  if not folder.opened.list_names().all(name => file_trees.is_unfinished(name)) {
-    fail FolderError.not_empty
-  }
+  if not folder.is_empty() { fail FolderError.not_empty }
 
   folder.save(:labels, Head.new(grid).encode())
 }

@@ -4,7 +4,6 @@
 // lock on one byte of the open folder. It changes no file, and goes when its command ends or dies.
 
 import io
-import system { Disk }
 import ./folder { Folder }
 
 // An edit's mark says when it began to wait, and a read's gives its round.
@@ -13,16 +12,16 @@ fn read_mark(round: Int) -> Int { (1 << 61) + round }
 
 pub fn wait_to_edit(folder: Folder) -> io.Lock {
   mark = edit_mark(Clock.now())
-  set_mark(folder, mark, :shared)
-  lock = folder.opened.lock()
-  set_mark(folder, mark, :unlock)
+  folder.lock_byte(mark, :shared)
+  lock = folder.lock(shared: false)
+  folder.lock_byte(mark, :unlock)
   lock
 }
 
 // The caller keeps the folder open for as long as the lock.
 pub fn wait_to_read(folder: Folder) -> io.Lock {
-  set_mark(folder, read_mark(give_way(folder)), :shared)
-  folder.opened.lock(shared: true)
+  folder.lock_byte(read_mark(give_way(folder)), :shared)
+  folder.lock(shared: true)
 }
 
 // Waits for the edits that are already waiting, and returns this read's round. That's 0 unless it
@@ -33,8 +32,8 @@ fn give_way(folder: Folder) -> Int {
   start = Clock.monotonic()
   var round = 1
   while has_edit_before(folder, arrived) {
-    if not has_mark(folder, read_mark(0), read_mark(round))
-        and has_mark(folder, read_mark(round), 1 << 62) {
+    if not folder.has_locked_byte(read_mark(0), read_mark(round))
+        and folder.has_locked_byte(read_mark(round), 1 << 62) {
       round += 1
     }
 
@@ -42,7 +41,7 @@ fn give_way(folder: Folder) -> Int {
     left = patience(round) - waited
     if left <= 0s { return round }
     nap = min(left, min(1ms + waited / 10, 50ms))
-    if Timer.sleep(nap) != :woke { fail folder.opened.error("", :canceled) }
+    if Timer.sleep(nap) != :woke { fail folder.error(:canceled) }
   }
 
   0
@@ -56,20 +55,6 @@ fn patience(round: Int) -> Duration {
 
 // A mark from the future was made before the clock was set back.
 fn has_edit_before(folder: Folder, arrived: Moment) -> Bool {
-  has_mark(folder, 0, edit_mark(arrived) + 1)
-    or has_mark(folder, edit_mark(Clock.now()) + 1, read_mark(0))
-}
-
-fn has_mark(folder: Folder, start: Int, end: Int) -> Bool {
-  match Disk.is_locked(folder.opened.handle, start, end - start) {
-    :locked => true
-    :unlocked => false
-    :failed(reason) => fail folder.opened.error("", reason)
-  }
-}
-
-fn set_mark(folder: Folder, mark: Int, mode: system.Lock) {
-  if Disk.lock(folder.opened.handle, mark, 1, mode) is :failed(reason) {
-    fail folder.opened.error("", reason)
-  }
+  folder.has_locked_byte(0, edit_mark(arrived) + 1)
+    or folder.has_locked_byte(edit_mark(Clock.now()) + 1, read_mark(0))
 }

@@ -5,7 +5,7 @@ with Fs, Disk, FileInfo, FileControl = FakeDisk.new()
 // Returns how long a read gives way, and its round, while others hold these marks.
 fn give_way_to(marks: [Int]) -> (Int, Int) {
   others = Folder.open_or_create("scan")
-  for mark in marks { set_mark(others, mark, :shared) }
+  for mark in marks { others.lock_byte(mark, :shared) }
   start = Clock.monotonic()
   round = give_way(Folder.open_or_create("scan"))
   ((Clock.monotonic() - start).seconds(), round)
@@ -27,6 +27,6 @@ test "a read gives way even if the clock has been set back" {
 
 test "a read doesn't give way to an edit that came after it" {
   (edits, reader) = (Folder.open_or_create("scan"), Folder.open_or_create("scan"))
-  set_mark(edits, edit_mark(Clock.now()), :shared)
+  edits.lock_byte(edit_mark(Clock.now()), :shared)
   expect has_edit_before(reader, Clock.now()) and not has_edit_before(reader, Clock.now() - 1s)
 }
