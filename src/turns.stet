@@ -6,9 +6,18 @@
 import io
 import ./folder { Folder }
 
+// `Disk.lock` and `Disk.is_locked` take positions up to 2^62, and at most 2^61 bytes at a time. So
+// edits mark the lower half and reads the upper, and one call can search all of either half.
+const marks_end = 1 << 62
+const first_read_mark = marks_end / 2
+
+// The mark of an edit at the start of 1970. A Moment is always within 2^59 microseconds of then, so
+// even a badly set clock gives a mark in the lower half.
+const epoch_mark = 1 << 59
+
 // An edit's mark says when it began to wait, and a read's gives its round.
-fn edit_mark(since: Moment) -> Int { (1 << 59) + since.micros() }
-fn read_mark(round: Int) -> Int { (1 << 61) + round }
+fn edit_mark(since: Moment) -> Int { epoch_mark + since.micros() }
+fn read_mark(round: Int) -> Int { first_read_mark + round }
 
 pub fn wait_to_edit(folder: Folder) -> io.Lock {
   mark = edit_mark(Clock.now())
@@ -33,19 +42,23 @@ fn give_way(folder: Folder) -> Int {
   var round = 1
   while has_edit_before(folder, arrived) {
     if not folder.has_locked_byte(read_mark(0), read_mark(round))
-        and folder.has_locked_byte(read_mark(round), 1 << 62) {
+        and folder.has_locked_byte(read_mark(round), marks_end) {
       round += 1
     }
 
     waited = Clock.monotonic() - start
     left = patience(round) - waited
     if left <= 0s { return round }
-    nap = min(left, min(1ms + waited / 10, 50ms))
-    if Timer.sleep(nap) != :woke { fail folder.error(:canceled) }
+    if Timer.sleep(min(left, nap_after(waited))) != :woke { fail folder.error(:canceled) }
   }
 
   0
 }
+
+// Nothing wakes a read when a mark goes, so it naps and looks again. A nap is about a tenth of the
+// wait so far, so that a short wait stays short, and a long one doesn't keep the processor busy.
+// The longest, 50 ms, is too brief for a user to notice.
+fn nap_after(waited: Duration) -> Duration { min(1ms + waited / 10, 50ms) }
 
 // If every read waited 30 s, those that passed an edit could overlap for ever. So after two rounds
 // the wait doubles, which leaves a longer gap each time, until one round ends before the next.
