@@ -45,9 +45,10 @@ fn put(edit transaction: Transaction, file: io.File, at: Point, is_overlay: Bool
     grid = transaction.catalog().grid
     box = place(header, at, grid) else fail OutsideGrid { grid }
 
-    occurring = find_occurring(Values.new(header, input), box.cube_count())
-    names = Map.of(occurring, value => (value, header.name_of(value)))
-    assigned = matching.assign(edit transaction, names, matching.all_values(names, header.names))
+    found = find_occurring(Values.new(header, input), box.cube_count())
+    occurring = Map.of(found, value => (value, header.name_of(value)))
+    assigned =
+      matching.assign(edit transaction, occurring, matching.all_values(occurring, header.names))
 
     var values = Values.new(header, file.reader(start))
     for layers in grid.divide(box.z) {
@@ -59,7 +60,7 @@ fn put(edit transaction: Transaction, file: io.File, at: Point, is_overlay: Bool
     }
 
     values.finish()
-    names.map((value, name) => "{value}\t{assigned[value]}\t{name}\n").join("")
+    occurring.map((value, name) => "{value}\t{assigned[value]}\t{name}\n").join("")
   })
 }
 

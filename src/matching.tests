@@ -7,7 +7,7 @@ with Fs, Disk, FileInfo, FileControl = FakeDisk.new()
 
 // The store has 1 skull, 2 rib and 3 rib. The number 4 is free, and 5 is an alias that was a claw.
 // The file names the `absent` values too, but has no cube of them.
-fn labels_for(names: [(Value, Name)], absent: [(Value, Name)] = []) -> List<Label> {
+fn labels_for(present: [(Value, Name)], absent: [(Value, Name)] = []) -> List<Label> {
   io.remove_tree("scan")
   store.create("scan", Grid { x: 1, y: 1, z: 1, block_side: 1 })
   store.change_labels("scan", (edit labels) => {
@@ -17,12 +17,12 @@ fn labels_for(names: [(Value, Name)], absent: [(Value, Name)] = []) -> List<Labe
 
   store.edit_blocks("scan", _ => {})
   store.change_labels("scan", (edit labels) => labels.merge(5, 1))
-  occurring = Map.of_pairs(names)
+  occurring = Map.of_pairs(present)
   assigned = store.edit_blocks("scan", (edit transaction) => {
     assign(edit transaction, occurring, all_values(occurring, Map.of_pairs(absent)))
   })
 
-  names.map(((value, _)) => assigned[value])
+  present.map(((value, _)) => assigned[value])
 }
 
 test "new names get the lowest free numbers, by rising value, even if they're the same" {
