@@ -72,6 +72,12 @@ pub fn Labels.is_live(self, label: Int) -> Bool { @slots.get(label) is some(:liv
 pub fn Labels.is_alias(self, label: Int) -> Bool { @slots.get(label) is some(:alias(_)) }
 pub fn Labels.is_taken(self, label: Int) -> Bool { @is_live(label) or @is_alias(label) }
 
+pub fn Labels.highest_live(self) -> Int {
+  claim @is_live(result) and every label: Label { label <= result or not @is_live(label) }
+
+  @slots.find_last_where(slot => slot is :live(_, _)) else panic("rock is live")
+}
+
 // An alias has no volume, since its cubes count toward its target.
 pub fn Labels.volume(self, label: Int) -> Volume {
   if @slots.get(label) is some(:live(_, volume)) { volume } else { 0 }

@@ -73,7 +73,7 @@ pub fn type_for(labels: Labels) -> ValueType {
     if labels.is_live(label) { label <= result.largest }
   }
 
-  highest = labels.slots.find_last_where(slot => slot is :live(_, _)) else panic("rock is live")
+  highest = labels.highest_live()
   if highest <= 0xff { :uint8 } else if highest <= 0xffff { :uint16 } else { :uint32 }
 }
 

@@ -41,9 +41,7 @@ pub fn print(snapshot: Snapshot, slice: Slice, add: fn([u8]) fails io.Error) {
   if not grid.region().has(slice.point(columns.last, rows.last)) { fail OutsideGrid { grid } }
 
   cells = cell_texts(snapshot.catalog.labels)
-  for step in rows.first / grid.block_side..=rows.last / grid.block_side {
-    top = step * grid.block_side
-    band = Span { first: max(top, rows.first), last: min(top + grid.block_side - 1, rows.last) }
+  for band in grid.divide(rows) {
     for line in band_lines(snapshot, slice, slice.region(columns, band), cells) {
       add(line[1..])
       add("\n")
@@ -53,8 +51,7 @@ pub fn print(snapshot: Snapshot, slice: Slice, add: fn([u8]) fails io.Error) {
 
 // Returns what to print for each number that a block may hold, with a space in front.
 fn cell_texts(labels: Labels) -> List<Text> {
-  highest = labels.slots.find_last_where(slot => slot is :live(_, _)) else panic("rock is live")
-  width = "{highest}".size
+  width = "{labels.highest_live()}".size
   List
     .filled_by(labels.slots.size, stored => symbol(labels.resolve(u32(stored))).pad_start(width))
     .map(cell => " {cell}")
