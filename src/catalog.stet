@@ -5,8 +5,7 @@ import ./geometry { BlockId, Grid, Point, Region }
 import ./index { Index, Location, is_in, lists }
 import ./labels { Label, Labels, Name, is_swap, rock, same_numbers, swapped, volumes_follow }
 import ./scan {
-  Scan, mentions_are_listed, new_block_is_counted, same_meanings_count_alike, swap_is_counted,
-  swap_is_listed,
+  Scan, new_block_is_counted, same_meanings_count_alike, swap_is_counted, swap_is_listed,
 }
 
 pub type Catalog { pub readonly grid: Grid, pub readonly labels: Labels, pub readonly index: Index }

@@ -132,6 +132,25 @@ pub proof fn positions_differ(region: Region, a: Point, b: Point) {
   }
 }
 
+// The cubes of a row have consecutive positions, and no other cube has one of those.
+pub proof fn row_is_contiguous(region: Region, row: Span, y: Coordinate, z: Coordinate) {
+  require region.has(Point { x: row.first, y, z }), region.x.has(row.last)
+
+  spec start = region.position_of(Point { x: row.first, y, z })
+
+  claim every point: Point {
+    if region.has(point) {
+      (start <= region.position_of(point) < start + row.length())
+        == (point.y == y and point.z == z and row.has(point.x))
+    }
+  } by {
+    offset = region.position_of(point) - start
+    if 0 <= offset < row.length() {
+      positions_differ(region, point, Point { x: row.first + offset, y, z })
+    }
+  }
+}
+
 // The size of a scan in cubes. A block at one of its far edges is cut short to fit.
 pub data Grid { x: Side, y: Side, z: Side, block_side: BlockSide }
 

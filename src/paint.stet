@@ -2,7 +2,7 @@
 
 import ./block { Block }
 import ./catalog { Catalog }
-import ./geometry { BlockId, Grid, OutsideGrid, Point, Region, max_side, positions_differ }
+import ./geometry { BlockId, Grid, OutsideGrid, Point, Region, max_side, row_is_contiguous }
 import ./labels { Label, Labels, same_numbers }
 import ./shapes { Shape }
 import ./snapshot { Snapshot }
@@ -151,18 +151,7 @@ fn paint_cubes(edit cubes: [Label], region: Region, stroke: Stroke) {
 
       row = stroke.shape.row(y, z)?.overlap(region.x) else continue
       start = region.position_of(Point { x: row.first, y, z })
-      prove every point: Point {
-        if region.has(point) {
-          (start <= region.position_of(point) < start + row.length())
-            == (point.y == y and point.z == z and row.has(point.x))
-        }
-      } by {
-        offset = region.position_of(point) - start
-        if 0 <= offset < row.length() {
-          positions_differ(region, point, Point { x: row.first + offset, y, z })
-        }
-      }
-
+      proof row_is_contiguous(region, row, y, z)
       cubes[start..start + row.length()].fill(stroke.label)
     }
   }

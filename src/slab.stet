@@ -1,7 +1,7 @@
 // The part of an imported grid that falls in one layer of blocks.
 
 import ./block { Block, max_cubes }
-import ./geometry { Point, Region, max_side, positions_differ }
+import ./geometry { Point, Region, max_side, row_is_contiguous }
 import ./labels { Label, Labels, rock }
 
 // The labels are in the file's order. To take little memory, each chunk is packed as a block is.
@@ -82,18 +82,7 @@ fn Slab.lay_on_cubes(self, edit cubes: [Label], region: Region, is_overlay: Bool
 
       first = Point { x: shared.x.first, y, z }
       (from, to) = (@region.position_of(first), region.position_of(first))
-      prove every point: Point {
-        if region.has(point) {
-          (to <= region.position_of(point) < to + shared.x.length())
-            == (point.y == y and point.z == z and shared.x.has(point.x))
-        }
-      } by {
-        offset = region.position_of(point) - to
-        if 0 <= offset < shared.x.length() {
-          positions_differ(region, point, Point { x: first.x + offset, y, z })
-        }
-      }
-
+      proof row_is_contiguous(region, shared.x, y, z)
       @lay_on_row(edit cubes[to..to + shared.x.length()], from, is_overlay)
     }
   }

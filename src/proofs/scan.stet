@@ -69,13 +69,6 @@ pub proof fn new_block_is_counted(scan: Scan, was: Labels, now: Labels, id: Bloc
   }
 }
 
-pub proof fn mentions_are_listed(scan: Scan, index: Index) {
-  require scan.is_listed_by(index)
-  claim every number: Label {
-    if scan.mentions(number) { number == rock or index.touched.has(number) }
-  }
-}
-
 pub proof fn swap_is_counted(scan: Scan, next: Scan, was: Labels, now: Labels, a: Label, b: Label) {
   require scan.is_counted_by(was), next.is_swap_of(scan, a, b), is_swap(was, now, a, b)
   require volumes_follow(was, now, a, b)
