@@ -8,7 +8,7 @@ import ./journal
 import ./labels { Label, Labels, is_swap, volumes_follow }
 import ./snapshot { Snapshot }
 import ./store
-import ./transaction { Transaction, is_in_draft, was_replaced }
+import ./transaction { Transaction, all_read_were_exact, is_in_draft, was_replaced }
 
 pub fn run(store_path: Path, label: Label, number: Label) {
   if label == number {
@@ -68,10 +68,6 @@ fn renumber(edit transaction: Transaction, label: Label, number: Label) {
 
     transaction.swap_in_block(id, label, number)
   }
-}
-
-spec fn all_read_were_exact() -> Bool {
-  every Snapshot.block(_, _) returned found { found.is_exact() }
 }
 
 spec fn is_renumbered(

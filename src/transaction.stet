@@ -106,6 +106,13 @@ pub fn Transaction.swap_in_catalog(edit self, label: Label, number: Label) {
 
 // Trades the two numbers in a block's palette, as the catalog already has, and folds the block.
 pub fn Transaction.swap_in_block(edit self, id: BlockId, label: Label, number: Label) {
+  claim same_numbers(@catalog().labels, (old self).catalog().labels)
+  claim if succeeds and all_read_were_exact() {
+    every other: Label {
+      @catalog().labels.volume(other) == (old self).catalog().labels.volume(other)
+    }
+  }
+
   before = @snapshot.block(id).with_swapped(label, number)
   @replace(id, before, before.folded(@snapshot.catalog.labels))
 }
@@ -145,4 +152,9 @@ pub spec fn was_rewritten(id: Int) -> Bool {
 // the block changes, and a renumber's `swap_in_block` always does.
 pub spec fn was_replaced(id: Int) -> Bool {
   any Catalog.replace(_, replaced, _, _, _) returned _ { replaced == id }
+}
+
+// Whether each block that was read has true counts in its palette, as all but a forged one do.
+pub spec fn all_read_were_exact() -> Bool {
+  every Snapshot.block(_, _) returned found { found.is_exact() }
 }
