@@ -7,14 +7,9 @@ import shutil
 import subprocess
 import time
 
-PROGRAM = os.environ["PROGRAM"]
+from program import fossil, started
+
 SIDE = 96
-
-
-def fossil(store, command, text=""):
-    return subprocess.run(
-        [PROGRAM, store, *command.split()], input=text, text=True, check=True, stdout=subprocess.PIPE
-    ).stdout
 
 
 def state(store):
@@ -71,12 +66,10 @@ for edit in edits:
     for _ in range(20):
         shutil.copytree("start", "scan")
         with open("strokes.txt") as text:
-            child = subprocess.Popen(
-                [PROGRAM, "scan", *edit.split()], stdin=text, stdout=subprocess.DEVNULL
-            )
-        time.sleep(rng.uniform(0, duration))
-        child.kill()
-        was_acknowledged = child.wait() == 0
+            with started("scan", edit, stdin=text, stdout=subprocess.DEVNULL) as child:
+                time.sleep(rng.uniform(0, duration))
+                child.kill()
+                was_acknowledged = child.wait() == 0
         found = state("scan")
         assert found == after or (found == before and not was_acknowledged), edit
 

@@ -7,14 +7,9 @@ import resource
 import subprocess
 import time
 
-PROGRAM = os.environ["PROGRAM"]
+from program import fossil, started
+
 DEPTH = int(os.environ.get("DEPTH", 80))  # slow/nrrd.sh asks for all 400 layers.
-
-
-def fossil(store, command):
-    return subprocess.run(
-        [PROGRAM, store, *command.split()], text=True, check=True, stdout=subprocess.PIPE
-    ).stdout
 
 
 def write(path, kind, sizes, pieces):
@@ -73,8 +68,8 @@ assert peak_kb < 200_000, peak_kb
 # A file that's written to while it's being read isn't imported.
 write("busy.nrrd", "uint8", "1000 1000 100", [b"\1" * 1_000_000] * 100)
 fossil("busy", "create 1000 1000 100")
-child = subprocess.Popen([PROGRAM, "busy", "import", "busy.nrrd"], stderr=subprocess.DEVNULL)
-while child.poll() is None:
-    os.utime("busy.nrrd")
-    time.sleep(0.001)
+with started("busy", "import busy.nrrd", stderr=subprocess.DEVNULL) as child:
+    while child.poll() is None:
+        os.utime("busy.nrrd")
+        time.sleep(0.001)
 assert child.returncode == 3 and fossil("busy", "volumes") == "0\t100000000\trock\n"

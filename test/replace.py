@@ -3,26 +3,17 @@
 import os
 import pathlib
 import shutil
-import subprocess
 
-PROGRAM = os.environ["PROGRAM"]
-
-
-def fossil(store, command):
-    return subprocess.run(
-        [PROGRAM, store, *command.split()], text=True, check=True, stdout=subprocess.PIPE
-    ).stdout
+from program import fossil, started
 
 
 def contents(store):
     return {path.name: path.read_bytes() for path in pathlib.Path(store).iterdir()}
 
 
-def run_until(store, command, is_far_enough):
-    child = subprocess.Popen([PROGRAM, store, *command.split()])
+def wait_until(child, is_far_enough):
     while child.poll() is None and not is_far_enough():
         pass
-    return child
 
 
 fossil("a", "create 1024 1024 1024")
@@ -35,9 +26,10 @@ fossil("b", "paint 1 ball 4 4 4 2")
 before = contents("b")
 os.symlink("a", "current")
 os.symlink("b", "next")
-paint = run_until("current", "paint 1 ball 500 500 500 480", lambda: os.path.exists("a/blocks"))
-os.rename("next", "current")
-assert paint.wait() == 0
+with started("current", "paint 1 ball 500 500 500 480") as paint:
+    wait_until(paint, lambda: os.path.exists("a/blocks"))
+    os.rename("next", "current")
+    assert paint.wait() == 0
 assert contents("b") == before, "the paint changed the other store"
 assert fossil("a", "volumes").endswith("\n1\t463238613\tskull\n")
 fossil("a", "check")
@@ -46,10 +38,11 @@ fossil("a", "check")
 shutil.copytree("a", "backup")
 before = contents("backup")
 painted = os.stat("a/blocks").st_mtime_ns
-renumber = run_until("a", "renumber 1 10", lambda: os.stat("a/blocks").st_mtime_ns != painted)
-os.rename("a", "a.old")
-os.rename("backup", "a")
-assert renumber.wait() == 0
+with started("a", "renumber 1 10") as renumber:
+    wait_until(renumber, lambda: os.stat("a/blocks").st_mtime_ns != painted)
+    os.rename("a", "a.old")
+    os.rename("backup", "a")
+    assert renumber.wait() == 0
 assert contents("a") == before, "the renumber changed the backup"
 assert fossil("a.old", "volumes").endswith("\n10\t463238613\tskull\n")
 fossil("a.old", "check")

@@ -1,51 +1,37 @@
 #!/usr/bin/env python3
 """Checks the order in which the built program's commands get the store, with real locks."""
+import contextlib
 import os
 import subprocess
 import time
 
-PROGRAM = os.environ["PROGRAM"]
-children = []
+from program import HUNG, finish, fossil, started
 
 
-def start(command):
-    children.append(subprocess.Popen([PROGRAM, "s", *command.split()], stdout=subprocess.PIPE))
-    return children[-1]
+@contextlib.contextmanager
+def waiting(command):
+    """Starts a command, and checks that it's held up."""
+    with started("s", command, stdout=subprocess.PIPE) as child:
+        time.sleep(2)
+        assert child.poll() is None, command
+        yield child
 
 
-def finish(child, timeout=20):
-    output, _ = child.communicate(timeout=timeout)
-    assert child.returncode == 0
-    return output
-
-
-def start_waiting(command):
-    child = start(command)
-    time.sleep(2)
-    assert child.poll() is None, command
-    return child
-
-
-try:
-    finish(start("create 200 200 200"))
-    stalled = start_waiting("export - --encoding raw")
-
+fossil("s", "create 200 200 200", timeout=HUNG)
+with waiting("export - --encoding raw") as stalled:
     # An edit that was killed as it waited holds up no read.
-    killed = start_waiting("add claw")
-    killed.kill()
-    finish(start("volumes"))
+    with waiting("add claw") as killed:
+        killed.kill()
+        fossil("s", "volumes", timeout=HUNG)
 
-    # A read passes a waiting edit after 30 s.
-    add = start_waiting("add jaw")
-    began = time.monotonic()
-    assert b"jaw" not in finish(start("volumes"), timeout=45)
-    assert time.monotonic() - began >= 30
+    with waiting("add jaw") as add:
+        # A read passes a waiting edit after 30 s.
+        began = time.monotonic()
+        assert "jaw" not in fossil("s", "volumes", timeout=45)
+        assert time.monotonic() - began >= 30
 
-    # Otherwise the edit goes first.
-    volumes = start_waiting("volumes")
-    assert os.listdir("s") == ["labels"]
-    finish(stalled)
-    assert finish(add) == b"1\n" and b"jaw" in finish(volumes)
-finally:
-    for child in children:
-        child.kill()
+        # Otherwise the edit goes first.
+        with waiting("volumes") as volumes:
+            assert os.listdir("s") == ["labels"]
+            finish(stalled, timeout=HUNG)
+            assert finish(add, timeout=HUNG) == "1\n" and "jaw" in finish(volumes, timeout=HUNG)
