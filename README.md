@@ -1,13 +1,41 @@
 # Labeled Fossil Volume
 
-`fossil` keeps a label for every cube of a three-dimensional scan. Each block of cubes is packed
-with its own palette. A merge only records an alias, which is folded into the blocks later. A cut,
-a paint, a fold, an import or a renumber rewrites blocks under a journal, so a kill or a power cut
-leaves all of it or none.
+`fossil` is a command-line program for researchers who mark up three-dimensional scans of fossils,
+such as feathered dinosaurs. A scan is a grid of tiny cubes, and `fossil` records what each cube is:
+rock, a feather trace or a particular bone. You can paint those parts or import them from another
+tool, merge and cut them, look at slices, measure them and export the result. It keeps only the
+markings, and not the scan's images. Each edit is saved whole or not at all, even if the program is
+killed or the power fails.
 
-Build it with `stet build -o out/fossil`, and put out/ on your PATH.
+## Words that this page uses
+- A **store** is the folder that holds the markings of one scan.
+- A **label** is a number and a name for one part of the scan, and every cube has just one. Label 0
+  is rock, and you name the others. Two labels may have the same name. A label's **volume** is its
+  number of cubes.
+- A **block** is a box of neighboring cubes, normally 32 on a side, that's saved as one piece. An
+  edit rewrites only the blocks that it reaches.
+- A block's **palette** is the list of the label numbers in that block. Each cube is saved as an
+  **entry**, which is a position in that list, so a block with few labels takes little room.
+- An **alias** is the number of a label that has been merged into another. A merge is instant
+  because it leaves the old number in the blocks, and only records which label it now stands for. A
+  label that hasn't been merged away is **live**.
+- To **fold** a block is to rewrite it with live labels in place of its aliases. That changes no
+  slice or volume, but an alias's number can only be used again once no palette has it. The `fold`
+  command does this, and so does any other edit, in the blocks that it rewrites. Nothing runs in the
+  background.
+- The **index** lists the blocks that each number is in. The **journal** is a file that holds a
+  whole edit before any block is overwritten, so that an interrupted edit can be finished.
 
-## An example
+## Getting started
+The program needs Linux. Build it from the top of this project, and put it on your PATH:
+
+```sh
+stet build -o out/fossil
+export PATH="$PWD/out:$PATH"
+```
+
+Then try this in an empty folder. It makes a store named `scan`, paints a small dinosaur, merges its
+leg into its spine and cuts off its tail.
 
 ```sh
 fossil scan create 32 12 5 --block 8
@@ -51,9 +79,27 @@ The last two commands print:
 5	11	tail
 ```
 
+Other tools exchange such grids as NRRD files. These commands export the dinosaur to one, and import
+that into a second store:
+
+```sh
+fossil scan export dinosaur.nrrd
+fossil copy create 32 12 5
+fossil copy import dinosaur.nrrd
+```
+
+The import prints each number that it found in the file, the label that it became, and its name:
+
+```text
+1	1	skull
+2	2	spine
+4	3	feathers
+5	4	tail
+```
+
 ## Commands
-Each one follows `fossil STORE`, where STORE is a folder. Coordinates start at 0, and a range such
-as `3-9` includes both ends. Label 0 is rock, which a slice shows as a dot.
+Each command follows `fossil STORE`, where STORE is the store's folder. Coordinates start at 0, and
+a range such as `3-9` includes both ends. A slice shows rock as a dot.
 
 | Command | What it does |
 |-|-|
@@ -63,7 +109,7 @@ as `3-9` includes both ends. Label 0 is rock, which a slice shows as a dot.
 | `paint LABEL ball X Y Z RADIUS` | Labels the cubes within a radius of a center. |
 | `strokes` | Paints each line of standard input in order, all as one edit. |
 | `merge SOURCE TARGET` | Gives the source's cubes to the target. Merging into 0 erases a label. |
-| `renumber LABEL NUMBER` | Gives a label other than rock any number up to 65535 that no other live label has, even a merged label's. Its old number is free at once. |
+| `renumber LABEL NUMBER` | Gives a label other than rock any number up to 65535 that no other live label has, even a merged label's. Its aliases follow it, and its old number is free at once. Asking for the number that it already has changes nothing. |
 | `cut LABEL NAME --through X,Y,Z --toward X,Y,Z` | Gives a new label to the part of LABEL that a plane faces. The plane goes through a point, at right angles to a direction. |
 | `fold [--limit BLOCKS]` | Rewrites the blocks that still mention a merged label, which frees its number. |
 | `slice AXIS AT [--columns RANGE] [--rows RANGE]` | Prints one layer. Across z it has x by y, across y it has x by z, and across x it has y by z. |
@@ -82,9 +128,9 @@ until it has printed everything, so save its output before you edit in a loop ov
 `blocks` or `volumes` can edit, and gets the list as it was before.
 
 A read that starts while an edit is waiting lets it go first. If the edit hasn't begun after 30 s,
-the read goes ahead. It only waits longer if reads have been passing an edit in relays, which could
-otherwise keep it waiting for good (see NOTES.md). This needs Linux, whose two kinds of lock on a
-folder are independent.
+the read goes ahead. If reads have been passing an edit in relays, that wait grows past 30 s, so
+that the edit always gets its turn. NOTES.md says by how much. This needs Linux, whose two kinds of
+lock on a folder are independent.
 
 ## NRRD files
 An export has each cube's live label, and names the labels in `Segment` lines. It's compressed by
@@ -140,93 +186,110 @@ A renumber rewrites each block that mentions the old number or the new one, as a
 took about 24 s and 50 MB for 143,000 blocks that each had two labels. The file of labels keeps 3
 bytes for each number up to the highest that was ever used, so 65535 adds a few ms to a command.
 
-## What's proved
-The proofs are about what a command does with the labels, the index and the blocks that it has
-read. For all of the rules below, these parts are only tested:
+## What's proved and what's only tested
+A rule that's **proved** has been shown by the compiler to hold for every input. One that's **only
+tested** has held in the cases that the tests try. Each subject below lists both kinds.
+
+### Every command
+The proofs are about what a command does with the labels, the index and the blocks once it has read
+them. So every rule below also rests on these steps, which are **only tested:**
+- The arguments and strokes that you type reach the proved code as you meant them.
 - A command reads back what the last one saved, even after a kill.
-- The arguments that you type reach the proved code as you meant them.
 - A valid paint, cut, fold, import or renumber is accepted.
 - Each of those five ends by freeing unused aliases, and that step changes no label's name and drops
   no empty label.
+- What's printed is right, including slices and the verdict of `check`.
 
-These are proved:
-- **Volumes.** A label's volume is its exact number of cubes, including those stored under an alias.
+### Volumes and label numbers
+- **Proved:** A label's volume is its exact number of cubes, including those stored under an alias.
   That's true of a new store. It stays true when a label is added, two are merged, a block is
-  replaced or aliases are freed. The volumes that are saved always add up to the grid's cubes.
-- **Label numbers.** A new label gets the lowest free number. None of the changes under Volumes
-  leaves a number free while a palette mentions it.
-- **Blocks.** Each cube of the grid has a place of its own in just one block, and unpacks with the
+  replaced or aliases are freed, and none of those leaves a number free while a palette mentions it.
+  A new label gets the lowest free number. The saved volumes always add up to the grid's cubes.
+
+### Blocks and the index
+- **Proved:** Each cube of the grid has a place of its own in just one block, and unpacks with the
   label that it was packed with. Every block that an edit stores has exact counts in its palette.
-  A block that the index doesn't list reads as rock.
-- **The index.** Replacing a block keeps the index right, so that it lists each stored block under
-  just the numbers in its palette. No edit saves an index in which two blocks share a byte.
-- **Merges.** A merge gives the source's cubes and volume to the target, and changes no other
-  label's. An alias always leads straight to a live label.
-- **Cuts.** Just the chosen label's cubes that the plane faces get the new label, including those
+  Replacing a block keeps the index right, so that it lists each stored block under just the numbers
+  in its palette. A block that the index doesn't list reads as rock. No edit saves an index in which
+  two blocks share a byte.
+- **Only tested:** A store that the first version wrote still reads the same.
+
+### Painting
+- **Proved:** A cube gets the label of the last stroke that covers it, or else keeps its own. No
+  block is skipped in which a cube would change.
+- **Only tested:** A box or a ball covers the cubes that it should.
+
+### Merging and folding
+- **Proved:** A merge gives the source's cubes and volume to the target, and changes no other
+  label's. An alias always leads straight to a live label. Folding leaves every cube with the label
+  that it had, and so keeps every volume too. When a fold says that 0 are left, no block that the
+  index listed for an alias still mentions one.
+
+### Cutting
+- **Proved:** Just the chosen label's cubes that the plane faces get the new label, including those
   stored under an alias. If the index is right, no block with such a cube is skipped, even for rock.
-  Refusing a cut that leaves one side empty is only tested.
-- **Painting.** A cube gets the label of the last stroke that covers it, or else keeps its own. No
-  block is skipped in which a cube would change. Which cubes a box or a ball covers is only tested.
-- **Folding** leaves every cube with the label that it had, and so every volume too. When a fold
-  says that 0 are left, no block that the index listed for an alias still mentions one.
-- **Renumbering** only succeeds for a live label other than rock, and a number that no other live
-  label has. The label gets that number, and its aliases follow it. The other labels keep their
+- **Only tested:** A cut that would leave one side empty is refused. A small cut of rock takes
+  little memory on a large grid.
+
+### Renumbering
+- **Proved:** A renumber only succeeds for a live label other than rock, and a number that no other
+  live label has. The label gets that number, and its aliases follow it. The other labels keep their
   numbers, and all keep their names and cubes, even cubes stored under an alias that had the new
-  number. They keep their volumes too, unless a block was forged. No block that the index listed for
-  the old number still mentions it. That the old number is then free is only tested, and so is that
-  asking for a label's own number changes nothing.
-- **An import's names.** Each nonzero value in the data is matched to a label with its name, or
-  refused, by just the rules under NRRD files. Two values in one file's data never get the same
-  label, and none gets rock. Where the file gives one name to several values, none goes to an
-  existing label with another number. If each of the file's values already has a label's number and
-  name, as in a fresh export, it keeps that label and none is added. Finding the values and names is
-  only tested.
-- **An import's cubes.** Once the file's cubes have been read, each goes to its place in the store,
-  except that an overlay leaves out rock. All other cubes keep their labels. Reading the file and
-  writing an export are only tested, and so the whole round trip is too.
-- **Files.** Reading a store changes none of its files. An `add` or a merge saves the labels that
+  number. They keep their volumes too, if the blocks' palettes had true counts. No block that the
+  index listed for the old number still mentions it.
+- **Only tested:** The old number is then free. Asking for a label's own number changes nothing, and
+  is refused for rock or a label that isn't live.
+
+### Importing and exporting
+- **Proved:** Each nonzero value in the data is matched to a label with its name, or refused, by
+  just the rules under NRRD files. Two values in one file's data never get the same label, and none
+  gets rock. Where the file gives one name to several values, none goes to an existing label with
+  another number. If each of the file's values already has a label's number and name, as in a fresh
+  export, it keeps that label and none is added. Once a layer of the file's cubes has been read,
+  each goes to its place in the store, except that an overlay leaves out rock. All other cubes keep
+  their labels.
+- **Only tested:** The file's values, names and cubes are read correctly, in every type, encoding
+  and endian. An export is written correctly, stays out of the store's folder and replaces its file
+  whole. So the round trip from an export to an import is only tested too.
+
+### Saving an edit
+- **Proved:** Reading a store changes none of its files. An `add` or a merge saves the labels that
   it changed. Any other edit goes through the journal, and is done just when that's safely on disk.
   No edit starts until a waiting journal has been applied. The journal isn't removed until its
-  blocks, index and labels are safely in the store's files. It's only tested that the journal holds
-  the edit's own index and labels and the right size for the file of blocks, and that a command
-  holds its lock to the end.
-- **One store.** A command opens the store's folder just once, and makes every change through that
-  open folder, apart from an export's file. So it can't change a store that's put in STORE's place
-  by a move or a link. That it also reads only from that folder, and finishes there, is only tested.
+  blocks, index and labels are safely in the store's files.
+- **Only tested:** The journal holds the edit's own index and labels, and the right size for the
+  file of blocks. So it's only tested that an edit as a whole is all or nothing, despite kills,
+  power cuts and a failing disk.
 
-## What's checked as it runs
-- Whatever is read has to match its checksum, and the volumes have to add up to the grid's cubes.
-- An index that mentions a free number or a block outside the grid is reported as damaged. So is one
-  whose blocks overlap, by `check` and by each edit of blocks. The proof that blocks share no
-  bytes starts from there.
-- A block that's read has to have as many cubes as its place in the grid.
-- A file that's imported has to keep its size and time of change until it has been read twice.
-- A block is only replaced by one with as many cubes, whose numbers are all in use.
-- Only `check` counts the entries of blocks that it reads. The other commands trust the checksum, so
-  a block that was forged along with its checksum can mislead them, or stop them with exit code 101.
+### Several commands or stores
+- **Proved:** A command opens the store's folder just once, and makes every change through that open
+  folder, apart from an export's file. So an edit can't change a store that's put in STORE's place
+  by a move or a link.
+- **Only tested:** A command also reads only from that folder, finishes there, and holds its lock to
+  the end. Two commands at once act as if one ran after the other. Reads give way to a waiting edit,
+  and can't keep it waiting for good. Only a slice or an export holds up an edit when nobody reads
+  its output.
 
-## What's only tested
-- Reading commands and strokes, and all that's printed, including slices and `check`.
-- Generated runs of every edit, on grids of up to 7 cubes a side, are compared with a plain list of
-  cubes: their refusals, new numbers, volumes, lists of blocks, exports, and slices across each
-  axis, with and without a window. Each run ends by importing its own export.
-- NRRD files are tested with every type, encoding and endian, and with damage. An export is tested
-  to stay out of the store's folder, and to replace its file whole. test/nrrd.py sends large files
-  both ways, against Python's gzip, and slow/nrrd.sh does so with 2000 x 1500 x 400 cubes.
-- Drawn pieces of a scan whose bones share names are imported in turn. No two bones may get one
-  label, and no bone two.
-- Each kind of edit is tested with kills, power cuts and a failing disk at its file operations, and
-  beside a second command. That includes `strokes`, an import, a cut of rock, and a renumber to a
-  free number or an alias's. Some are also tried as a store's first edit, or on top of a journal
-  that's still waiting. test/kill.py kills the built program too.
-- Each kind of edit is run with another store put in its place before each of its file operations,
-  by a link and by a move. test/replace.py does that to the built program.
-- Taking turns. An edit is run among streams of reads that take from 2 to 100 s, with and without a
-  stalled one. test/turns.py checks the order and the 30 s with real locks.
-- test/pipes.py edits while other commands' output goes unread, and imports pipes while an export
-  holds the store.
-- Tests of damage flip bits, truncate and remove files, and forge checksums. They run each command
-  with the labels, the index or a journal from another time.
-- A small cut of rock takes little memory on a large grid.
-- The files of a store that the first version wrote still read the same, which pins the order of
-  cubes and bits.
+### Damaged files
+- **Only tested:** A file that's corrupted, cut short, lost or from another time is reported, within
+  the limits that NOTES.md gives. That rests on these checks, which the program makes as it runs:
+  - Whatever is read has to match its checksum, and the volumes have to add up to the grid's cubes.
+  - The index can't mention a free number or a block outside the grid. `check` and each edit of
+    blocks also refuse one whose blocks overlap, and the proof that they share no byte starts there.
+  - A block that's read has to have as many cubes as its place in the grid. It's only replaced by
+    one with as many cubes, whose numbers are all in use.
+  - A file that's imported has to keep its size and time of change until it has been read twice.
+- Only `check` counts the entries of the blocks that it reads. The other commands trust the
+  checksum, so **a block that was forged along with its checksum can mislead them,** or stop them
+  with exit code 101.
+
+## Working on the program
+`stet prove --thorough` checks the proofs, and `stet test --thorough --scripts` runs the tests.
+- Each module in src/ has its claims beside its code, and any tests of its own in a .tests file of
+  the same name.
+- src/commands/ runs whole commands on a simulated machine, with a file for each subject. There each
+  kind of edit meets kills, power cuts, a failing disk, damage, a second command and a switch of
+  stores. Generated runs of edits, on grids of up to 7 cubes a side, are compared with the plain
+  list of cubes in src/model.tests.
+- The scripts in test/ run the built program, with real kills, locks, pipes and large files.
+- slow/nrrd.sh sends 2000 x 1500 x 400 cubes both ways. You have to run that one by hand.
