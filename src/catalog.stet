@@ -2,8 +2,8 @@
 
 import ./block { Block, Tally, cubes_in, share }
 import ./geometry { BlockId, Grid, Point, Region }
-import ./index { Index, Location, is_in, lists }
-import ./labels { Label, Labels, Name, is_swap, rock, same_numbers, swapped, volumes_follow }
+import ./index { Index, Location, is_in }
+import ./labels { Label, Labels, Name, is_swap, rock, same_numbers, volumes_follow }
 import ./scan {
   Scan, new_block_is_counted, same_meanings_count_alike, swap_is_counted, swap_is_listed,
 }

@@ -7,7 +7,7 @@ import ./block { max_cubes }
 import ./catalog { Catalog }
 import ./folder { Folder }
 import ./geometry { Coordinate, Grid, OutsideGrid, Point, Region, Side, Span }
-import ./labels { Label, Name, rock, same_numbers }
+import ./labels { Label, rock, same_numbers }
 import ./matching
 import ./nrrd { Header, Length, Value }
 import ./nrrd_data { Values }

@@ -8,7 +8,7 @@
 // Only the occurring values get labels, but all of the file's values decide whether a name is
 // shared. A file with just one rib's cubes still names both ribs, and that keeps them apart.
 
-import ./labels { Label, Labels, Name, rock }
+import ./labels { Label, Name }
 import ./nrrd { Value }
 import ./transaction { Transaction }
 

@@ -2,7 +2,7 @@
 
 import io
 import ./geometry { Region }
-import ./labels { Labels, Name, rock }
+import ./labels { Labels, Name }
 
 // What a file has for a cube. Unlike a label, it only has a meaning within its file.
 pub type Value = u32
