@@ -107,7 +107,7 @@ a range such as `3-9` includes both ends. A slice shows rock as a dot.
 | `add NAME...` | Adds labels, and prints their numbers. |
 | `paint LABEL box X Y Z` | Labels a box. Each side is a coordinate or a range. |
 | `paint LABEL ball X Y Z RADIUS` | Labels the cubes within a radius of a center. |
-| `strokes` | Paints each line of standard input in order, all as one edit. |
+| `strokes` | Paints each line of standard input in order, all as one edit. Each line is a stroke, which has the same arguments as `paint`. |
 | `merge SOURCE TARGET` | Gives the source's cubes to the target. Merging into 0 erases a label. |
 | `renumber LABEL NUMBER` | Gives a label other than rock any number up to 65535 that no other live label has, even a merged label's. Its aliases follow it, and its old number is free at once. Asking for the number that it already has changes nothing. |
 | `cut LABEL NAME --through X,Y,Z --toward X,Y,Z` | Gives a new label to the part of LABEL that a plane faces. The plane goes through a point, at right angles to a direction. |
@@ -119,8 +119,8 @@ a range such as `3-9` includes both ends. A slice shows rock as a dot.
 | `export FILE [--box X,Y,Z] [--encoding gzip\|raw\|text]` | Writes the grid, or a box such as `0-99,0-49,7`, as an NRRD file. `-` means standard output. |
 | `import FILE [--at X,Y,Z] [--overlay]` | Puts an NRRD file's grid in the store, and prints each value, its label and its name. Value 0 paints rock, or with `--overlay` leaves the cube alone. |
 
-It exits with 1 if it refuses a command, 2 if the command, a stroke or an NRRD file is malformed,
-and 3 if the store is damaged or a file can't be read or written.
+The program exits with 1 if it refuses a command, 2 if the command, a stroke or an NRRD file is
+malformed, and 3 if the store is damaged or a file can't be read or written.
 
 ## Several commands at once
 Reads run side by side, and an edit waits for those under way. A slice or an export is under way
@@ -133,6 +133,8 @@ that the edit always gets its turn. NOTES.md says by how much. This needs Linux,
 lock on a folder are independent.
 
 ## NRRD files
+An NRRD file has a header in text, and then a number for each cube, which is called a **value**.
+
 An export has each cube's live label, and names the labels in `Segment` lines. It's compressed by
 gzip unless you choose otherwise. It replaces FILE whole or not at all, and can't go in the store's
 folder. **It can overwrite another store's file,** as it would any other.
